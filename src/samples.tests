@@ -1,0 +1,17 @@
+// Known mixtures, for the other tests.
+import ./mixture { Mixture, Parameters }
+
+// Each pair is a weight and a mean in microseconds.
+pub fn mixture_of(parts: [(F64, F64)]) -> Mixture {
+  var parameters = Parameters {}
+  for slot, (weight, mean) in parts {
+    parameters.weights[slot] = weight
+    parameters.log_rates[slot] = -mean.ln()
+  }
+
+  Mixture.of(parameters) else panic("the weights sum to one")
+}
+
+pub fn is_within(actual: F64, expected: F64, fraction: F64) -> Bool {
+  (actual - expected).abs() <= fraction * expected.abs()
+}
