@@ -1,8 +1,4 @@
-fn buckets_of(gaps: [Gap]) -> List<Bucket> {
-  var histogram = Histogram()
-  for gap in gaps { histogram.add(gap) }
-  histogram.occupied()
-}
+import ./samples { buckets_of }
 
 expect buckets_of([]).is_empty()
 

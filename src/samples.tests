@@ -1,4 +1,5 @@
-// Known mixtures, for the other tests.
+// Known mixtures and recordings, for the other tests.
+import ./buckets { Bucket, Gap, Histogram }
 import ./mixture { Mixture, Parameters }
 
 // Each pair is a weight and a mean in microseconds.
@@ -10,6 +11,12 @@ pub fn mixture_of(parts: [(F64, F64)]) -> Mixture {
   }
 
   Mixture.of(parameters) else panic("the weights sum to one")
+}
+
+pub fn buckets_of(gaps: [Gap]) -> List<Bucket> {
+  var histogram = Histogram()
+  for gap in gaps { histogram.add(gap) }
+  histogram.occupied()
 }
 
 pub fn is_within(actual: F64, expected: F64, fraction: F64) -> Bool {
