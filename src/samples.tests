@@ -1,4 +1,5 @@
 // Known mixtures and recordings, for the other tests.
+import random
 import ./buckets { Bucket, Gap, Histogram }
 import ./mixture { Mixture, Parameters }
 
@@ -17,6 +18,16 @@ pub fn buckets_of(gaps: [Gap]) -> List<Bucket> {
   var histogram = Histogram()
   for gap in gaps { histogram.add(gap) }
   histogram.occupied()
+}
+
+// Draws gaps from a mixture, and rounds them down as a timer would.
+pub fn draw_gaps(parts: [(F64, F64)], count: Size, seed: Int = 1) -> List<Gap> {
+  var rng = random.new(seed)
+  weights = parts.map(part => part.0)
+  List.filled_by(count, _ => {
+    index = rng.weighted(weights) else panic("some weight is positive")
+    Gap((-parts[index].1 * (1.0 - rng.float()).ln()).to_int() else panic("the means are modest"))
+  })
 }
 
 pub fn is_within(actual: F64, expected: F64, fraction: F64) -> Bool {

@@ -1,0 +1,24 @@
+import ./samples { buckets_of, draw_gaps, is_within, mixture_of }
+
+test "one exponential reaches the known best rate, from far on either side" {
+  // These buckets are one microsecond wide, so the gaps are geometric, with a mean of 10.
+  buckets = buckets_of([0, 4, 10, 26])
+  fit = descend(Fit(mixture_of([(1.0, each(0.01, 1e12))]), buckets), buckets)
+  expect is_within(fit.mixture.components()[0].mean, 1.0 / 1.1.ln(), 1e-3)
+}
+
+test "two components are recovered from a poor guess" {
+  buckets = buckets_of(draw_gaps([(0.9, 500.0), (0.1, 80_000.0)], 20_000))
+  fit = descend(Fit(mixture_of([(0.5, 3000.0), (0.5, 9000.0)]), buckets), buckets)
+  [short, long] = fit.mixture.components() else panic("a component was lost")
+  expect is_within(short.weight, 0.9, 0.01) and is_within(short.mean, 500.0, 0.03)
+  expect is_within(long.weight, 0.1, 0.07) and is_within(long.mean, 80_000.0, 0.07)
+}
+
+test "a step that would make a weight negative is refused" {
+  buckets = buckets_of([10, 20])
+  fit = Fit(mixture_of([(0.5, 15.0), (0.5, 1e6)]), buckets)
+  toward_short = Parameters { weights: [1.0, -1.0, 0.0, 0.0, 0.0, 0.0] }
+  expect fit.after(toward_short * 0.4, buckets) is not none
+  expect fit.after(toward_short * 0.6, buckets) is none
+}
