@@ -1,0 +1,67 @@
+// Fits a mixture to the buckets. A descent only finds the best mixture near its start, so this
+// begins with one component, and adds each further one where it helps most.
+import ./buckets { Bucket }
+import ./descent { Fit, descend }
+import ./mixture { Mixture, Parameters, max_components }
+
+fn middle(bucket: Bucket) -> F64 { (F64(bucket.first) + F64(bucket.last) + 1.0) / 2.0 }
+
+fn single_component(buckets: [Bucket], gap_count: F64) -> Fit {
+  mean = buckets.sum(bucket => middle(bucket) * F64(bucket.count)) / gap_count
+  var parameters = Parameters {}
+  parameters.weights[0] = 1.0
+  parameters.log_rates[0] = -mean.ln()
+  Fit(Mixture.of(parameters) else panic("the only weight is one"), buckets)
+}
+
+// The means to try for a new component: about one for each doubling that has gaps in it.
+fn trial_means(buckets: [Bucket]) -> List<F64> {
+  var means = List<F64>()
+  for bucket in buckets {
+    if means.last() is some(previous) and middle(bucket) < 2.0 * previous { continue }
+    means.push(middle(bucket))
+  }
+
+  means
+}
+
+// Fills an unused slot with a component, which takes its weight evenly from the others.
+fn with_component(mixture: Mixture, slot: Int, weight: F64, mean: F64) -> Mixture {
+  var parameters = mixture.parameters
+  for edit other in parameters.weights { other *= 1.0 - weight }
+  parameters.weights[slot] = weight
+  parameters.log_rates[slot] = -mean.ln()
+  Mixture.of(parameters) else panic("the weights still sum to one")
+}
+
+// Tries a new component at each mean, with weights from a half down to less than one gap's share.
+fn best_addition(mixture: Mixture, slot: Int, buckets: [Bucket], gap_count: F64) -> Fit {
+  var trials = List<Fit>()
+  for mean in trial_means(buckets) {
+    var weight = 0.5
+    while weight * gap_count > 0.25 {
+      trials.push(Fit(with_component(mixture, slot, weight, mean), buckets))
+      weight /= 4.0
+    }
+  }
+
+  trials.min_by(trial => trial.loss) else panic("there's at least one gap")
+}
+
+// How much a component has to add to the log-likelihood, so that noise isn't fitted. This is the
+// Bayesian information criterion for two parameters, or Akaike's where that's stricter.
+fn component_penalty(gap_count: F64) -> F64 { max(gap_count.ln(), 2.0) }
+
+pub fn fit(buckets: [Bucket]) -> Mixture {
+  require not buckets.is_empty()
+
+  gap_count = F64(buckets.sum(bucket => bucket.count))
+  var best = descend(single_component(buckets, gap_count), buckets)
+  for slot in 1..max_components {
+    larger = descend(best_addition(best.mixture, slot, buckets, gap_count), buckets)
+    if (best.loss - larger.loss) * gap_count <= component_penalty(gap_count) { break }
+    best = larger
+  }
+
+  best.mixture
+}
