@@ -1,7 +1,17 @@
-// Known mixtures and recordings, for the other tests.
+// Known devices, mixtures and recordings, for the other tests.
 import random
 import ./buckets { Bucket, Gap, Histogram }
+import ./energy { Device }
 import ./mixture { Mixture, Parameters }
+
+// A wake-up costs 500 microjoules in all, which 50 ms of sleep pays back.
+pub const sensor = Device {
+  idle_power: 10.5,
+  sleep_power: 0.5,
+  transition_energy: 400.0,
+  wake_latency: 2ms,
+  latency_price: 50.0,
+}
 
 // Each pair is a weight and a mean in microseconds.
 pub fn mixture_of(parts: [(F64, F64)]) -> Mixture {
