@@ -1,0 +1,103 @@
+// Picks the cheapest timeout that the device allows.
+import ./energy { Cost, Device, Time }
+import ./mixture { Mixture }
+
+// The timeouts that the device allows, including both ends.
+pub data Range { shortest: Time, longest: Time } where shortest <= longest
+
+pub fn Range.allows(self, timeout: Time) -> Bool { @shortest <= timeout <= @longest }
+
+// Round numbers, about evenly spaced in ratio, in tenths of a power of ten.
+const round_tenths = [10, 12, 15, 20, 25, 30, 40, 50, 60, 80]
+
+// The candidates for a user who lists none. The current setting is one of them, so that the advice
+// is never to make things worse.
+pub fn default_candidates(range: Range, current: Time) -> List<Time> {
+  claim result.has(range.shortest) and result.has(range.longest)
+  claim if range.allows(current) { result.has(current) }
+
+  var found = List<Time>()
+  for exponent in 0..=18 {
+    for tenths in round_tenths {
+      micros = 10.pow(exponent).mul_div(tenths, 10, :down) else panic("8e18 fits in an Int")
+      if micros <= range.longest.micros() { found.push(micros * 1us) }
+    }
+  }
+
+  (found + [range.shortest, range.longest, current]).filter(timeout => range.allows(timeout))
+}
+
+fn allowed_in_order(range: Range, candidates: [Time]) -> List<Time> {
+  claim every timeout in result { candidates.has(timeout) and range.allows(timeout) }
+  claim every timeout in candidates {
+    if range.allows(timeout) { result.has(timeout) }
+  }
+
+  var timeouts = candidates.filter(timeout => range.allows(timeout)).sorted()
+  timeouts.dedup()
+  timeouts
+}
+
+// A tie goes to the longer timeout, which delays fewer requests.
+fn last_cheapest(curve: [Cost]) -> Int? {
+  claim (result is none) == curve.is_empty()
+  claim if result is some(best) {
+    0 <= best < curve.size and every cost in curve { not (cost.total() < curve[best].total()) }
+  }
+
+  if curve.is_empty() { return none }
+  var best = 0
+  for index, cost in curve {
+    if cost.total() <= curve[best].total() { best = index }
+  }
+
+  best
+}
+
+pub table Refusal | message: LogLine {
+  none_allowed    | "no candidate is within the allowed range"
+  overflow        | "the powers or prices are so large that the costs overflow"
+}
+
+// `curve` has the cost of each allowed candidate, shortest first.
+pub data Choice { curve: List<Cost>, best: Cost, current: Cost }
+
+pub fn choose(
+  device: Device,
+  mixture: Mixture,
+  range: Range,
+  candidates: [Time],
+  current: Time,
+) -> Choice {
+  claim fails Refusal.none_allowed == not candidates.any(timeout => range.allows(timeout))
+
+  // The choice is a candidate that the device allows, and its cost is the model's.
+  claim if succeeds {
+    candidates.has(result.best.timeout)
+      and range.shortest <= result.best.timeout <= range.longest
+      and identical(result.best, device.expected_cost(mixture, result.best.timeout))
+  }
+
+  // No other candidate that it allows is cheaper.
+  claim if succeeds {
+    every timeout in candidates {
+      if range.shortest <= timeout <= range.longest {
+        result.best.total() <= device.expected_cost(mixture, timeout).total()
+      }
+    }
+  }
+
+  claim if succeeds {
+    identical(result.current, device.expected_cost(mixture, current))
+  }
+
+  timeouts = allowed_in_order(range, candidates)
+  curve = timeouts.map(timeout => device.expected_cost(mixture, timeout))
+  current_cost = device.expected_cost(mixture, current)
+  best = curve[last_cheapest(curve) else fail Refusal.none_allowed]
+  if not (curve.all(cost => cost.total().is_finite()) and current_cost.total().is_finite()) {
+    fail Refusal.overflow
+  }
+
+  Choice { curve, best, current: current_cost }
+}

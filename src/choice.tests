@@ -1,0 +1,64 @@
+import ./samples { mixture_of, sensor }
+
+const wide = Range { shortest: 1ms, longest: 10s }
+
+fn best_for(parts: [(F64, F64)], range: Range = wide, device: Device = sensor) -> Duration {
+  choose(device, mixture_of(parts), range, default_candidates(range, 1s), 1s).best.timeout
+}
+
+// One exponential has no memory, so waiting tells the device nothing.
+test "gaps that repay a wake-up call for the shortest timeout" {
+  expect best_for([(1.0, 60_000.0)]) == 1ms
+}
+
+test "gaps that don't call for the longest" {
+  expect best_for([(1.0, 40_000.0)], Range { shortest: 1ms, longest: 333ms }) == 333ms
+}
+
+// The cost is least where the mixture's hazard rate falls to one in 50 ms, which is at 21.7 ms.
+test "bursts are waited out" { expect best_for([(0.9, 4500.0), (0.1, 250_000.0)]) == 20ms }
+
+test "a tie goes to the longer timeout" {
+  free = Device {
+    idle_power: 0.0,
+    sleep_power: 0.0,
+    transition_energy: 0.0,
+    wake_latency: 0s,
+    latency_price: 0.0,
+  }
+
+  expect best_for([(1.0, 1000.0)], device: free) == 10s
+}
+
+test "the curve has each allowed candidate once, in order" {
+  choice = choose(sensor, mixture_of([(1.0, 1e6)]), wide, [5s, 0s, 2ms, 1m, 5s], 0s)
+  expect choice.curve.map(cost => cost.timeout) == [2ms, 5s]
+  expect choice.best.timeout == 2ms and choice.current.timeout == 0s
+}
+
+test "there's no choice without a candidate, or when costs overflow" {
+  mixture = mixture_of([(1.0, 1e6)])
+  expect choose(sensor, mixture, wide, [0s, 1m], 1s) fails Refusal.none_allowed
+  expect choose(
+    Device { ..sensor, idle_power: 1e308 },
+    mixture,
+    wide,
+    [1s],
+    1s,
+  ) fails Refusal.overflow
+}
+
+test "the default candidates are the ends, the current setting and round numbers" {
+  found = default_candidates(Range { shortest: 7ms, longest: 22ms }, 13ms)
+  expect found.sorted() == [7ms, 8ms, 10ms, 12ms, 13ms, 15ms, 20ms, 22ms]
+}
+
+test "any range has a choice, which is no worse than an allowed setting" (
+  range: Range,
+  current: Time,
+) {
+  mixture = mixture_of([(0.9, 4500.0), (0.1, 250_000.0)])
+  choice = choose(sensor, mixture, range, default_candidates(range, current), current)
+  expect range.allows(choice.best.timeout)
+  if range.allows(current) { expect choice.best.total() <= choice.current.total() }
+}
