@@ -2,7 +2,9 @@
 import cli
 import io
 import system
+import ./fitting
 import ./recording { Recording }
+import ./report
 
 // Reads idle gaps, in whole microseconds, one on each line.
 data Options {
@@ -38,7 +40,8 @@ fn main() -> u8 {
   recording = read_recording(options.file) catch e { return stop(:no_report, "{e}") }
   if recording.histogram.total == 0 { return stop(:no_report, "there are no gaps to fit") }
 
-  text = "Read {recording.histogram.total} gaps.\n"
+  mixture = fitting.fit(recording.histogram.occupied())
+  text = [report.summary(recording), report.components(mixture)].join("\n")
   io.write_stdout(text) catch e { return stop(:output_lost, "the report is incomplete: {e}") }
 
   outcome: Outcome = if recording.skipped > 0 { :skipped_lines } else { :complete }

@@ -21,7 +21,8 @@ test "a file and standard input give the same report" with scenarios {
 test "bad lines are reported by number, and the rest are used" with scenarios {
   with_tool(() => {
     run = run_command("", input: "gap_us\n100\n\n-5\n2000\n")
-    expect run.exit_code == 1 and run.stdout.starts_with("Read 2 gaps")
+    expect run.exit_code == 1
+    expect run.stdout.starts_with("Read 2 gaps into 2 buckets, and skipped 2 lines.\n")
     expect run.stderr == """
       sleepfit: skipped line 1: expected a whole number of microseconds
       sleepfit: skipped line 4: the gap is negative
@@ -34,5 +35,18 @@ test "there's no report without gaps" with scenarios {
   with_tool(() => {
     expect run_command("", input: "\n") == refusal("there are no gaps to fit")
     expect run_command("missing") == refusal("\"missing\": no such file or folder")
+  })
+}
+
+// Gaps that average 10 microseconds are likeliest at a rate of ln 1.1 per microsecond.
+test "the fitted components are printed" with scenarios {
+  with_tool(() => {
+    expect run_command("", input: "0\n4\n10\n26\n").stdout.starts_with("""
+      Read 4 gaps into 4 buckets.
+
+      Fitted components
+        weight  mean gap  rate (1/s)
+         1.000   10.49us       953
+      """)
   })
 }

@@ -1,0 +1,37 @@
+// Writes quantities for the report. Units are ASCII, and match those that the options take.
+
+// Writes a number to four significant digits, or to the nearest whole one if it has more.
+pub fn number(value: F64) -> Text {
+  size = value.abs()
+  if size == 0.0 { return "0" }
+  value.to_fixed((3.0 - size.log10().floor()).to_int_clamped(0, 9))
+}
+
+// Returns a unit that suits this many microseconds, and the power of ten that it holds of them.
+fn time_unit(micros: F64) -> (Str, Int) {
+  if micros >= 1e6 { ("s", 6) } else if micros >= 1e3 { ("ms", 3) } else { ("us", 0) }
+}
+
+pub fn estimated_time(micros: F64) -> Text {
+  (unit, places) = time_unit(micros)
+  "{number(micros / 10.0.powi(places))}{unit}"
+}
+
+// A timeout is never rounded, since the user will copy it into the firmware.
+pub fn exact_time(time: Duration) -> Text {
+  require time >= 0s
+
+  micros = time.micros()
+  (unit, places) = time_unit(F64(micros))
+  scale = 10.pow(places)
+  var fraction = (micros % scale).zero_pad(places)
+  while fraction.ends_with("0") { _ = fraction.pop() }
+  if fraction.is_empty() { "{micros / scale}{unit}" } else { "{micros / scale}.{fraction}{unit}" }
+}
+
+// Doesn't round to none or all unless it's so, since a rare wake-up isn't the same as no wake-up.
+pub fn percent(fraction: F64) -> Text {
+  if 0.0 < fraction < 0.0001 { return "<0.01%" }
+  if 0.9999 < fraction < 1.0 { return ">99.99%" }
+  "{(fraction * 100.0).to_fixed(2)}%"
+}
