@@ -5,22 +5,30 @@ fn with_tool(scene: fn()) {
   scenarios.run(main, autostart: false, files: [("gaps", "100\n2000\n")], scene)
 }
 
+const device = "--idle-power 10.5 --sleep-power 0.5 --transition-energy 400 --wake-latency 2ms"
+  + " --latency-price 50 --min-timeout 1ms --max-timeout 2s --current 500ms"
+
+// A repeated option takes its last value, so `arguments` can override the device's.
+fn sleepfit(arguments: Str, input: Str = "") -> CommandResult {
+  run_command("{device} {arguments}", input: input)
+}
+
 fn refusal(message: Str) -> CommandResult {
   CommandResult { exit_code: 2, stderr: "sleepfit: {message}\n" }
 }
 
 test "a file and standard input give the same report" with scenarios {
   with_tool(() => {
-    from_file = run_command("gaps")
+    from_file = sleepfit("gaps")
     expect from_file.exit_code == 0 and from_file.stderr == ""
-    expect run_command("", input: "100\r\n\r\n2000") == from_file
-    expect run_command("-", input: "2000\n100\n") == from_file
+    expect sleepfit("", input: "100\r\n\r\n2000") == from_file
+    expect sleepfit("-", input: "2000\n100\n") == from_file
   })
 }
 
 test "bad lines are reported by number, and the rest are used" with scenarios {
   with_tool(() => {
-    run = run_command("", input: "gap_us\n100\n\n-5\n2000\n")
+    run = sleepfit("", input: "gap_us\n100\n\n-5\n2000\n")
     expect run.exit_code == 1
     expect run.stdout.starts_with("Read 2 gaps into 2 buckets, and skipped 2 lines.\n")
     expect run.stderr == """
@@ -33,20 +41,74 @@ test "bad lines are reported by number, and the rest are used" with scenarios {
 
 test "there's no report without gaps" with scenarios {
   with_tool(() => {
-    expect run_command("", input: "\n") == refusal("there are no gaps to fit")
-    expect run_command("missing") == refusal("\"missing\": no such file or folder")
+    expect sleepfit("", input: "\n") == refusal("there are no gaps to fit")
+    expect sleepfit("missing") == refusal("\"missing\": no such file or folder")
   })
 }
 
-// Gaps that average 10 microseconds are likeliest at a rate of ln 1.1 per microsecond.
-test "the fitted components are printed" with scenarios {
+// Gaps that average 10 microseconds are likeliest at a rate of ln 1.1 per microsecond, so one
+// outlasts 20 microseconds with a chance of 1.1^-20. The costs were worked out from that.
+test "a whole report" with scenarios {
   with_tool(() => {
-    expect run_command("", input: "0\n4\n10\n26\n").stdout.starts_with("""
-      Read 4 gaps into 4 buckets.
+    timeouts = "--min-timeout 0s --current 20us --candidate 50us --candidate 0s --candidate 20us"
+    expect sleepfit(timeouts, input: "0\n4\n10\n26\n") == CommandResult {
+      stdout: """
+        Read 4 gaps into 4 buckets.
 
-      Fitted components
-        weight  mean gap  rate (1/s)
-         1.000   10.49us       953
-      """)
+        Fitted components
+          weight  mean gap  rate (1/s)
+           1.000   10.49us       95310
+
+        Expected cost per gap, in uJ
+          timeout   sleeps     idle      sleep  transition  latency  total
+              0us  100.00%        0   0.005246       400.0    100.0  500.0
+             20us   14.86%  0.09379  0.0007798       59.46    14.86  74.42  <- current
+             50us    0.85%   0.1092   4.469e-5       3.407   0.8519  4.369  <- chosen
+
+        Chosen:  50us costs 4.369 uJ per gap, and sleeps in 0.85% of gaps.
+        Current: 20us costs 74.42 uJ per gap, and sleeps in 14.86% of gaps.
+        Changing to 50us saves 70.05 uJ per gap (94.13%).
+
+        """,
+    }
+  })
+}
+
+// Gaps this long always repay a wake-up, so a shorter timeout is always cheaper.
+const long_gaps = "1000000\n3000000\n"
+
+test "the advice says when to keep the setting, and when a change doesn't pay" with scenarios {
+  with_tool(() => {
+    kept = sleepfit("--current 1ms", input: long_gaps).stdout
+    expect kept.contains("<- chosen, current\n") and kept.ends_with("Keep the current timeout.\n")
+
+    forced = sleepfit("--current 0s", input: long_gaps).stdout
+    expect forced.contains("outside the allowed range.\nChanging to 1ms adds 9.7")
+
+    free = "--idle-power 0 --sleep-power 0 --transition-energy 0 --latency-price 0"
+    expect sleepfit("{free} gaps").stdout.ends_with("to 2s makes no difference to the cost.\n")
+  })
+}
+
+test "a cheaper candidate that the device doesn't allow is left out" with scenarios {
+  with_tool(() => {
+    left_out = "sleepfit: left out the candidate 999us, which is outside the allowed range\n"
+    run = sleepfit("--candidate 999us --candidate 7ms", input: long_gaps)
+    expect run.exit_code == 0 and run.stderr == left_out and run.stdout.contains("Chosen:  7ms ")
+    expect sleepfit("--candidate 999us", input: long_gaps) == CommandResult {
+      exit_code: 2,
+      stderr: "{left_out}sleepfit: no candidate is within the allowed range\n",
+    }
+  })
+}
+
+test "impossible devices are refused" with scenarios {
+  with_tool(() => {
+    expect sleepfit("gaps --sleep-power -1")
+      == refusal("--sleep-power: can't be negative (see --help)")
+    expect sleepfit("gaps --min-timeout 3s")
+      == refusal("--min-timeout is above --max-timeout (see --help)")
+    expect sleepfit("--idle-power 1e308", input: long_gaps)
+      == refusal("the powers or prices are so large that the costs overflow")
   })
 }

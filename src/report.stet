@@ -1,12 +1,12 @@
 // Words the results.
-import unicode
+import unicode { Align }
+import ./choice { Choice, Range }
+import ./energy { Cost }
 import ./mixture { Mixture }
 import ./recording { Recording }
 import ./units
 
-// Lines up the columns on the right, and indents them.
-fn indented_table(rows: [List<Text>]) -> Text {
-  alignments = List.filled(rows[0].size, unicode.Align.right)
+fn indented_table(rows: [List<Text>], alignments: [Align]) -> Text {
   unicode.format_table(rows, alignments).lines().map(line => "  {line.trim_end()}\n").join("")
 }
 
@@ -31,5 +31,66 @@ pub fn components(mixture: Mixture) -> Text {
     ])
   }
 
-  "Fitted components\n{indented_table(rows)}"
+  "Fitted components\n{indented_table(rows, [Align.right; 3])}"
+}
+
+fn marker(choice: Choice, cost: Cost) -> Str {
+  match (cost.timeout == choice.best.timeout, cost.timeout == choice.current.timeout) {
+    (true, true) => "<- chosen, current"
+    (true, false) => "<- chosen"
+    (false, true) => "<- current"
+    (false, false) => ""
+  }
+}
+
+pub fn curve(choice: Choice) -> Text {
+  var rows: List<List<Text>> = [
+    ["timeout", "sleeps", "idle", "sleep", "transition", "latency", "total", ""],
+  ]
+
+  for cost in choice.curve {
+    rows.push([
+      units.exact_time(cost.timeout),
+      units.percent(cost.sleep_chance),
+      units.number(cost.idle),
+      units.number(cost.sleep),
+      units.number(cost.transition),
+      units.number(cost.latency),
+      units.number(cost.total()),
+      marker(choice, cost),
+    ])
+  }
+
+  alignments = List.filled(7, Align.right) + [Align.left]
+  "Expected cost per gap, in uJ\n{indented_table(rows, alignments)}"
+}
+
+fn describe(cost: Cost) -> Text {
+  timeout = units.exact_time(cost.timeout)
+  total = units.number(cost.total())
+  "{timeout} costs {total} uJ per gap, and sleeps in {units.percent(cost.sleep_chance)} of gaps."
+}
+
+fn verdict(choice: Choice) -> Text {
+  if choice.best.timeout == choice.current.timeout { return "Keep the current timeout." }
+
+  change = "Changing to {units.exact_time(choice.best.timeout)}"
+  saving = choice.current.total() - choice.best.total()
+  if saving == 0.0 { return "{change} makes no difference to the cost." }
+
+  amount = "{units.number(saving.abs())} uJ per gap"
+  if saving < 0.0 {
+    return "{change} adds {amount}. No allowed candidate is as cheap as the current timeout."
+  }
+
+  "{change} saves {amount} ({units.percent(saving / choice.current.total())})."
+}
+
+pub fn comparison(choice: Choice, range: Range) -> Text {
+  var text = "Chosen:  {describe(choice.best)}\nCurrent: {describe(choice.current)}\n"
+  if not range.allows(choice.current.timeout) {
+    text += "The current timeout is outside the allowed range.\n"
+  }
+
+  "{text}{verdict(choice)}\n"
 }

@@ -2,9 +2,16 @@
 
 // Writes a number to four significant digits, or to the nearest whole one if it has more.
 pub fn number(value: F64) -> Text {
-  size = value.abs()
-  if size == 0.0 { return "0" }
-  value.to_fixed((3.0 - size.log10().floor()).to_int_clamped(0, 9))
+  require value >= 0.0, value.is_finite()
+
+  if value == 0.0 { return "0" }
+  if value < 1e-12 { return "<1e-12" }
+  exponent = value.log10().floor().to_int() else panic("a finite number has a small exponent")
+  if exponent < -4 {
+    return "{(value / 10.0.powi(exponent)).to_fixed(3)}e{exponent}"
+  }
+
+  value.to_fixed(max(3 - exponent, 0))
 }
 
 // Returns a unit that suits this many microseconds, and the power of ten that it holds of them.

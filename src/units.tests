@@ -1,7 +1,7 @@
 import cli
 
-expect [0.0, 0.0012344, 1.5, 999.94, 123_456.7, -20.0].map(number)
-  == ["0", "0.001234", "1.500", "999.9", "123457", "-20.00"]
+expect [0.0, 0.0012344, 1.5, 999.94, 123_456.7, 2.5e-7, 1e-300].map(number)
+  == ["0", "0.001234", "1.500", "999.9", "123457", "2.500e-7", "<1e-12"]
 
 expect [0.5, 812.34, 40_000.0, 3.6e9].map(estimated_time)
   == ["0.5000us", "812.3us", "40.00ms", "3600s"]

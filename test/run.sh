@@ -18,13 +18,24 @@ expect_text() {
   grep -qF -- "$2" "$1" || { echo "expected '$2' in $1, but got: $(cat "$1")"; exit 1; }
 }
 
+sleepfit() {
+  "$PROGRAM" --idle-power 10.5 --sleep-power 0.5 --transition-energy 400 --wake-latency 2ms \
+    --latency-price 50 --min-timeout 1ms --max-timeout 2s --current 500ms "$@"
+}
+
 printf '100\n-5\n2000\n' > gaps
-expect_exit 1 "$PROGRAM" gaps
+expect_exit 1 sleepfit gaps
 expect_text out 'Read 2 gaps'
 expect_text err 'skipped line 2: the gap is negative'
 
-expect_exit 2 "$PROGRAM" missing
+expect_exit 2 sleepfit missing
 expect_text err 'no such file or folder'
+
+if [ -w /dev/full ]; then
+  to_full_disk() { sleepfit gaps > /dev/full; }
+  expect_exit 3 to_full_disk
+  expect_text err 'the report is incomplete'
+fi
 
 expect_exit 0 "$PROGRAM" --help
 expect_text out usage
