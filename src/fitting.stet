@@ -65,3 +65,24 @@ pub fn fit(buckets: [Bucket]) -> Mixture {
 
   best.mixture
 }
+
+// The largest difference between the recording and the mixture in the share of gaps that outlast
+// some time. It's measured at the ends of the buckets, where the recording's share is known.
+pub fn misfit(mixture: Mixture, buckets: [Bucket]) -> F64 {
+  gap_count = buckets.sum(bucket => bucket.count)
+  var remaining = gap_count, worst = 0.0
+  for bucket in buckets {
+    at_start = F64(remaining) / F64(gap_count) - mixture.chance_beyond(F64(bucket.first))
+    remaining -= bucket.count
+    at_end = F64(remaining) / F64(gap_count) - mixture.chance_beyond(F64(bucket.last) + 1.0)
+    worst = max(worst, max(at_start.abs(), at_end.abs()))
+  }
+
+  worst
+}
+
+// A misfit is poor if it's large enough to matter, and too large to be chance. The second bound is
+// the Kolmogorov-Smirnov test's, at the 1% level.
+pub fn is_poor(misfit: F64, gap_count: Int) -> Bool {
+  misfit > 0.05 and misfit > 1.63 / F64(gap_count).sqrt()
+}

@@ -52,3 +52,16 @@ test "extreme recordings keep their mean" {
 test "any recording keeps its mean" (first: Gap, rest: List<Gap>) {
   expect_mean_kept(rest + [first])
 }
+
+test "a timer's regular gaps are a poor fit" {
+  // An exponential ends 1 - 1/e of its gaps before its mean, and the timer ends none.
+  buckets = buckets_of(List.filled(100, Gap(20)))
+  found = misfit(mixture_of([(1.0, 20.0)]), buckets)
+  expect found.is_near(0.632, 0.001) and is_poor(found, 100)
+}
+
+test "gaps drawn from a mixture aren't, however few there are" {
+  count = each(1, 10, 100, 10_000)
+  buckets = buckets_of(draw_gaps([(0.8, 800.0), (0.2, 90_000.0)], count, seed: each(1..=5)))
+  expect not is_poor(misfit(fit(buckets), buckets), count)
+}

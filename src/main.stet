@@ -84,7 +84,7 @@ fn advise(options: Options, recording: Recording) -> Text {
   chosen = choice.choose(options.device(), mixture, range, candidates, options.current)
   [
     report.summary(recording),
-    report.components(mixture),
+    report.components(mixture) + report.fit_quality(mixture, recording),
     report.curve(chosen),
     report.comparison(chosen, range),
   ].join("\n")

@@ -58,6 +58,7 @@ test "a whole report" with scenarios {
         Fitted components
           weight  mean gap  rate (1/s)
            1.000   10.49us       95310
+        The fitted chance of sleeping is off the recording's by up to 16.61% of gaps.
 
         Expected cost per gap, in uJ
           timeout   sleeps     idle      sleep  transition  latency  total
@@ -110,5 +111,12 @@ test "impossible devices are refused" with scenarios {
       == refusal("--min-timeout is above --max-timeout (see --help)")
     expect sleepfit("--idle-power 1e308", input: long_gaps)
       == refusal("the powers or prices are so large that the costs overflow")
+  })
+}
+
+test "periodic gaps get a warning" with scenarios {
+  with_tool(() => {
+    run = sleepfit("", input: "1000000\n".repeat(50))
+    expect run.exit_code == 0 and run.stdout.contains("Warning: that's a poor fit")
   })
 }

@@ -2,6 +2,7 @@
 import unicode { Align }
 import ./choice { Choice, Range }
 import ./energy { Cost }
+import ./fitting
 import ./mixture { Mixture }
 import ./recording { Recording }
 import ./units
@@ -32,6 +33,15 @@ pub fn components(mixture: Mixture) -> Text {
   }
 
   "Fitted components\n{indented_table(rows, [Align.right; 3])}"
+}
+
+// No mixture of exponentials has a peak, so it can't describe a device that's woken on a schedule.
+// The costs would look just as exact, so the report has to say so.
+pub fn fit_quality(mixture: Mixture, recording: Recording) -> Text {
+  misfit = fitting.misfit(mixture, recording.histogram.occupied())
+  text = "The fitted chance of sleeping is off the recording's by up to {units.percent(misfit)} of gaps.\n"
+  if not fitting.is_poor(misfit, recording.histogram.total) { return text }
+  "{text}Warning: that's a poor fit, so the costs may mislead. Are the gaps periodic?\n"
 }
 
 fn marker(choice: Choice, cost: Cost) -> Str {
