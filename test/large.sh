@@ -1,0 +1,30 @@
+#!/bin/sh
+# Runs the built program, $PROGRAM, on a long recording and on the widest one.
+set -eu
+
+sleepfit() {
+  "$PROGRAM" --idle-power 10.5 --sleep-power 0.5 --transition-energy 400 --wake-latency 2ms \
+    --latency-price 50 --current 500ms "$@"
+}
+
+expect_line() {
+  grep -q -- "$1" out || { echo "expected '$1', but got: $(cat out)"; exit 1; }
+}
+
+# Five million gaps, evenly spread over the quantiles of two exponentials: 90% with a mean of 4.5 ms
+# and 10% with a mean of 250 ms. The best timeout is 21.7 ms, and 20 ms is the nearest candidate.
+awk 'function spread(count, mean) {
+  for (i = 0.5; i < count; i++) printf "%d\n", -mean * log(i / count)
+} BEGIN { spread(4500000, 4500); spread(500000, 250000) }' \
+  | sleepfit --min-timeout 1ms --max-timeout 2s > out
+expect_line '^Read 5,000,000 gaps'
+expect_line '0\.9000 *4\.500ms'
+expect_line '0\.1000 *250\.0ms'
+expect_line '^Chosen:  20ms '
+
+# A gap in every bucket, against a range of 30,000 years. Six components can't follow that.
+awk 'BEGIN { for (gap = 0.49; gap < 9.22e18; gap *= 1.001) printf "%.0f\n", gap }' \
+  | sleepfit --min-timeout 0s --max-timeout 262800000h > out
+expect_line '^Read [0-9,]* gaps into [0-9]* buckets\.$'
+expect_line '^Warning: '
+expect_line '^Chosen:  '
