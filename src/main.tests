@@ -58,7 +58,7 @@ test "a whole report" with scenarios {
         Fitted components
           weight  mean gap  rate (1/s)
            1.000   10.49us       95310
-        The fitted chance of sleeping is off the recording's by up to 16.61% of gaps.
+        The fit's largest error in the chance of sleeping is 16.61%.
 
         Expected cost per gap, in uJ
           timeout   sleeps     idle      sleep  transition  latency  total

@@ -39,7 +39,7 @@ pub fn components(mixture: Mixture) -> Text {
 // The costs would look just as exact, so the report has to say so.
 pub fn fit_quality(mixture: Mixture, recording: Recording) -> Text {
   misfit = fitting.misfit(mixture, recording.histogram.occupied())
-  text = "The fitted chance of sleeping is off the recording's by up to {units.percent(misfit)} of gaps.\n"
+  text = "The fit's largest error in the chance of sleeping is {units.percent(misfit)}.\n"
   if not fitting.is_poor(misfit, recording.histogram.total) { return text }
   "{text}Warning: that's a poor fit, so the costs may mislead. Are the gaps periodic?\n"
 }
