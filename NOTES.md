@@ -14,3 +14,14 @@
 4. The chosen timeout is one of the candidates, and the device allows it.
 5. No other allowed candidate has a lower expected cost under the fitted model.
 6. Unless I list the candidates myself, I'm never told to leave an allowed setting for one that costs more.
+
+## Other rules
+- Blank lines are ignored without a message, and so is space around a number. A header, a fraction, a unit or a number of 2^63 or more makes a line unreadable, so it's skipped.
+- A recorded gap of n microseconds stands for a time from n up to n + 1, so a gap of 0 is valid.
+- Gaps below 32 microseconds have a bucket each. Above that, a bucket is a sixteenth as wide as its start.
+- A component is added only if it raises the log-likelihood by more than the log of the number of gaps, and by more than 2. Each descent stops when it settles, or after 5,000 steps.
+- The same gaps give the same report, in any order.
+- If costs tie, the longer timeout is chosen, since it delays fewer requests.
+- A `--candidate` outside the allowed range is left out with a message, which doesn't change the exit code. The current setting isn't added to candidates that the user lists.
+- A current setting outside the allowed range is still priced and compared, but is never chosen.
+- A fit is poor if its chance of sleeping is off the recording's by more than 5 percentage points at some bucket's end, and by more than chance explains. The warning doesn't change the exit code.
