@@ -1,7 +1,5 @@
 // A mixture of exponential distributions of idle gaps. All times are in microseconds.
 
-import arrays
-
 // Each component adds two inputs to the gradient, and dual numbers suit about a dozen.
 pub const max_components = 6
 
@@ -28,7 +26,8 @@ pub fn Mixture.of(parameters: Parameters) -> Mixture? {
     return none
   }
 
-  weights = arrays.map(parameters.weights, weight => weight / total)
+  var weights = parameters.weights
+  for slot in 0..max_components { weights[slot] = parameters.weights[slot] / total }
   Mixture { parameters: Parameters { ..parameters, weights } }
 }
 
