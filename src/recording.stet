@@ -11,10 +11,18 @@ pub type Line = gap(Gap) | blank | skipped(Problem)
 
 fn is_digits(text: [u8]) -> Bool { not text.is_empty() and text.all(byte => byte.is_digit()) }
 
+// A line is a gap exactly when it's an integer that's neither negative nor too long.
+pub spec fn gap_on(line: [u8]) -> Gap? {
+  if line.trim().to_int() is some(number) and number >= 0 { number } else { none }
+}
+
+// A line that's neither a gap nor blank, which the user has to be told about.
+pub spec fn is_bad(line: [u8]) -> Bool { gap_on(line) is none and not line.trim().is_empty() }
+
 fn parse_line(line: [u8]) -> Line {
-  // A line is a gap exactly when it's an integer that's neither negative nor too long.
-  claim (result is :gap(_)) == (line.trim().to_int() is some(number) and number >= 0)
-  claim if result is :gap(gap) { line.trim().to_int() == gap }
+  claim (result is :gap(_)) == (gap_on(line) is not none)
+  claim if result is :gap(gap) { gap_on(line) == gap }
+  claim (result is :skipped(_)) == is_bad(line)
 
   text = line.trim()
   match text.to_int() {
@@ -40,11 +48,16 @@ pub fn Recording.new() -> Recording { Recording { histogram: Histogram() } }
 // Returns the reason if the line was skipped, for the caller to report.
 pub fn Recording.add_line(edit self, line: [u8]) -> Problem? {
   claim @lines == old @lines + 1
-  claim @histogram.total == old @histogram.total + if parse_line(line) is :gap(_) { 1 } else { 0 }
-  claim (result is not none) == (parse_line(line) is :skipped(_))
-  claim if result is not none {
-    @skipped == old @skipped + 1 and @histogram == old @histogram
+
+  // The gap that's added is the one on the line, and any other line leaves the buckets alone.
+  claim if gap_on(line) is some(gap) {
+    @histogram.gaps == old @histogram.gaps + [gap]
+  } else {
+    @histogram == old @histogram
   }
+
+  claim (result is not none) == is_bad(line)
+  claim @skipped == old @skipped + if is_bad(line) { 1 } else { 0 }
 
   @lines += 1
   match parse_line(line) {

@@ -8,6 +8,9 @@ expect parse_line("9223372036854775808") == :skipped(:too_long)
 expect parse_line(each("gap_us", "1.5", "1e3", "12ms", "1 2", "1,000", "-", "+"))
   == :skipped(:unreadable)
 
+// A logger writes these for a gap that it couldn't measure, so they mustn't pass for blank lines.
+expect parse_line(each("NaN", "nan", "inf", "null", "# lost", "\0")) == :skipped(:unreadable)
+
 expect parse_line([0xff, '1']) == :skipped(:unreadable)
 
 test "bad lines leave the good ones as they were" (numbers: List<Int>, junk: List<u8>) {
