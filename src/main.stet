@@ -5,7 +5,7 @@ import system
 import ./choice { Range }
 import ./energy { Amount, Device, Time }
 import ./fitting
-import ./recording { Recording }
+import ./recording { Recording, gap_on, is_bad }
 import ./report
 import ./units
 
@@ -54,8 +54,17 @@ fn stop(outcome: Outcome, message: Str) -> u8 {
 }
 
 fn read_recording(file: cli.FileOrDash?) -> Recording {
+  claim if succeeds {
+    result.lines == Recording.add_line.calls.size and result.skipped == Log.line.calls.size
+  }
+
   var recording = Recording()
   io.reader_or_stdin(file?.path()).each_line(line => {
+    // Every line is counted or reported, unless it's blank.
+    claim recording.histogram.gaps
+      == old recording.histogram.gaps + if gap_on(line) is some(gap) { [gap] } else { [] }
+    claim Log.line.calls.size == if is_bad(line) { 1 } else { 0 }
+
     if recording.add_line(line) is some(problem) {
       Log.line("sleepfit: skipped line {recording.lines}: {problem.message}")
     }

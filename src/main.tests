@@ -39,6 +39,37 @@ test "bad lines are reported by number, and the rest are used" with scenarios {
   })
 }
 
+table Sample   | line: Str             | complaint: Str? {
+  short_gap    | "0"                   | none
+  long_gap     | " 250000\r"           | none
+  blank        | " \t"                 | none
+  negative     | "-5"                  | "the gap is negative"
+  too_long     | "9223372036854775808" | "the gap doesn't fit in 63 bits"
+  not_a_number | "NaN"                 | "expected a whole number of microseconds"
+}
+
+test "bad lines anywhere are each reported, and don't change the advice" (samples: List<Sample>)
+    with scenarios {
+  var all_lines = "", good_lines = "", complaints = ""
+  for index, sample in samples {
+    all_lines += "{sample.line}\n"
+    if sample.complaint is some(complaint) {
+      complaints += "sleepfit: skipped line {index + 1}: {complaint}\n"
+    } else {
+      good_lines += "{sample.line}\n"
+    }
+  }
+
+  with_tool(() => {
+    run = sleepfit("", input: "{all_lines}700")
+    expect run.stderr == complaints
+    expect run.exit_code == if complaints.is_empty() { 0 } else { 1 }
+
+    // Only the first line of the report mentions skipped lines.
+    expect run.stdout.lines()[1..] == sleepfit("", input: "{good_lines}700").stdout.lines()[1..]
+  })
+}
+
 test "there's no report without gaps" with scenarios {
   with_tool(() => {
     expect sleepfit("", input: "\n") == refusal("there are no gaps to fit")
