@@ -33,6 +33,8 @@ fn allowed_in_order(range: Range, candidates: [Time]) -> List<Time> {
     if range.allows(timeout) { result.has(timeout) }
   }
 
+  claim result.is_sorted()
+
   var timeouts = candidates.filter(timeout => range.allows(timeout)).sorted()
   timeouts.dedup()
   timeouts
@@ -43,6 +45,10 @@ fn last_cheapest(curve: [Cost]) -> Int? {
   claim (result is none) == curve.is_empty()
   claim if result is some(best) {
     0 <= best < curve.size and every cost in curve { not (cost.total() < curve[best].total()) }
+  }
+
+  claim if result is some(best) {
+    every later in best + 1..curve.size { not (curve[later].total() <= curve[best].total()) }
   }
 
   if curve.is_empty() { return none }
@@ -70,6 +76,11 @@ pub fn choose(
   current: Time,
 ) -> Choice {
   claim fails Refusal.none_allowed == not candidates.any(timeout => range.allows(timeout))
+  claim if fails Refusal.overflow {
+    not device.expected_cost(mixture, current).total().is_finite() or any timeout in candidates {
+      range.allows(timeout) and not device.expected_cost(mixture, timeout).total().is_finite()
+    }
+  }
 
   // The choice is a candidate that the device allows, and its cost is the model's.
   claim if succeeds {
@@ -83,6 +94,32 @@ pub fn choose(
     every timeout in candidates {
       if range.shortest <= timeout <= range.longest {
         result.best.total() <= device.expected_cost(mixture, timeout).total()
+      }
+    }
+  }
+
+  // One that's just as cheap is no longer than the choice.
+  claim if succeeds {
+    every timeout in candidates {
+      if result.best.timeout < timeout <= range.longest {
+        result.best.total() < device.expected_cost(mixture, timeout).total()
+      }
+    }
+  }
+
+  // The curve has the model's cost for each allowed candidate, and nothing else.
+  claim if succeeds {
+    every cost in result.curve {
+      candidates.has(cost.timeout)
+        and range.allows(cost.timeout)
+        and identical(cost, device.expected_cost(mixture, cost.timeout))
+    }
+  }
+
+  claim if succeeds {
+    every timeout in candidates {
+      if range.allows(timeout) {
+        any cost in result.curve { cost.timeout == timeout }
       }
     }
   }

@@ -53,6 +53,19 @@ test "the default candidates are the ends, the current setting and round numbers
   expect found.sorted() == [7ms, 8ms, 10ms, 12ms, 13ms, 15ms, 20ms, 22ms]
 }
 
+test "every decade has its ten round numbers" {
+  unit = 10.pow(each(0..=15)) * 1us
+  range = Range { shortest: unit * 10, longest: unit * 100 }
+  expect allowed_in_order(range, default_candidates(range, 0s))
+    == [10, 12, 15, 20, 25, 30, 40, 50, 60, 80, 100].map(count => unit * count)
+}
+
+test "the first decade has those that are whole microseconds" {
+  range = Range { shortest: 0s, longest: 10us }
+  expect allowed_in_order(range, default_candidates(range, 0s))
+    == [0us, 1us, 2us, 3us, 4us, 5us, 6us, 8us, 10us]
+}
+
 test "any range has a choice, which is no worse than an allowed setting" (
   range: Range,
   current: Time,
