@@ -2,9 +2,10 @@
 import cli
 import io
 import system
-import ./choice { Range }
-import ./energy { Amount, Device, Time }
+import ./choice { Choice, Range, Refusal }
+import ./energy { Amount, Cost, Device, Time }
 import ./fitting
+import ./mixture { Mixture }
 import ./recording { Recording, gap_on, is_bad }
 import ./report
 import ./units
@@ -42,6 +43,8 @@ fn Options.device(self) -> Device {
   }
 }
 
+data Advice { mixture: Mixture, choice: Choice }
+
 table Outcome   | exit_code: u8 {
   complete      | 0
   skipped_lines | 1
@@ -73,30 +76,92 @@ fn read_recording(file: cli.FileOrDash?) -> Recording {
   recording
 }
 
-fn advise(options: Options, recording: Recording) -> Text {
-  range = Range { shortest: options.min_timeout, longest: options.max_timeout }
+fn Options.range(self) -> Range { Range { shortest: @min_timeout, longest: @max_timeout } }
+
+fn warn_of_left_out_candidates(options: Options) {
+  claim Log.line.calls.size == options.candidates.count(timeout => not allows(options, timeout))
+
   for timeout in options.candidates {
-    if not range.allows(timeout) {
+    if not options.range().allows(timeout) {
       Log.line(
         "sleepfit: left out the candidate {units.exact_time(timeout)}, which is outside the allowed range"
       )
     }
   }
+}
+
+// These two read the options for themselves, so that the claims notice one that's passed on
+// wrongly.
+spec fn allows(options: Options, timeout: Time) -> Bool {
+  options.min_timeout <= timeout <= options.max_timeout
+}
+
+spec fn cost_of(options: Options, mixture: Mixture, timeout: Time) -> Cost {
+  device = Device {
+    idle_power: options.idle_power,
+    sleep_power: options.sleep_power,
+    transition_energy: options.transition_energy,
+    wake_latency: options.wake_latency,
+    latency_price: options.latency_price,
+  }
+
+  device.expected_cost(mixture, timeout)
+}
+
+spec fn is_candidate(options: Options, timeout: Time) -> Bool {
+  range = Range { shortest: options.min_timeout, longest: options.max_timeout }
+  if options.candidates.is_empty() {
+    choice.default_candidates(range, options.current).has(timeout)
+  } else {
+    options.candidates.has(timeout)
+  }
+}
+
+fn advise(options: Options, recording: Recording) -> Advice {
+  claim fails Refusal.none_allowed
+    == (not options.candidates.is_empty()
+      and not options.candidates.any(timeout => allows(options, timeout)))
+
+  // Both timeouts are priced for the user's device, under the mixture that fits their recording.
+  claim if succeeds {
+    identical(result.mixture, fitting.fit(recording.histogram.occupied()))
+      and identical(
+        result.choice.best,
+        cost_of(options, result.mixture, result.choice.best.timeout),
+      )
+      and identical(result.choice.current, cost_of(options, result.mixture, options.current))
+  }
+
+  // The choice is an allowed candidate, and no other is cheaper.
+  claim if succeeds {
+    is_candidate(options, result.choice.best.timeout)
+      and allows(options, result.choice.best.timeout)
+  }
+
+  claim if succeeds {
+    every timeout: Time {
+      if is_candidate(options, timeout) and allows(options, timeout) {
+        result.choice.best.total() <= cost_of(options, result.mixture, timeout).total()
+      }
+    }
+  }
+
+  // A user who lists no candidates is never told to leave an allowed setting for a costlier one.
+  claim if succeeds and options.candidates.is_empty() and allows(options, options.current) {
+    result.choice.best.total() <= result.choice.current.total()
+  }
 
   candidates = if options.candidates.is_empty() {
-    choice.default_candidates(range, options.current)
+    choice.default_candidates(options.range(), options.current)
   } else {
     options.candidates
   }
 
   mixture = fitting.fit(recording.histogram.occupied())
-  chosen = choice.choose(options.device(), mixture, range, candidates, options.current)
-  [
-    report.summary(recording),
-    report.components(mixture) + report.fit_quality(mixture, recording),
-    report.curve(chosen),
-    report.comparison(chosen, range),
-  ].join("\n")
+  Advice {
+    mixture,
+    choice: choice.choose(options.device(), mixture, options.range(), candidates, options.current),
+  }
 }
 
 fn main() -> u8 {
@@ -104,7 +169,9 @@ fn main() -> u8 {
   recording = read_recording(options.file) catch e { return stop(:no_report, "{e}") }
   if recording.histogram.total == 0 { return stop(:no_report, "there are no gaps to fit") }
 
-  text = advise(options, recording) catch refusal { return stop(:no_report, "{refusal.message}") }
+  warn_of_left_out_candidates(options)
+  advice = advise(options, recording) catch e { return stop(:no_report, "{e.message}") }
+  text = report.whole(recording, advice.mixture, advice.choice, options.range())
   io.write_stdout(text) catch e { return stop(:output_lost, "the report is incomplete: {e}") }
 
   outcome: Outcome = if recording.skipped > 0 { :skipped_lines } else { :complete }

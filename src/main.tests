@@ -1,5 +1,6 @@
 // These tests run the real main on a simulated machine.
 import server/scenarios { CommandResult, run_command }
+import ./samples { draw_gaps }
 
 fn with_tool(scene: fn()) {
   scenarios.run(main, autostart: false, files: [("gaps", "100\n2000\n")], scene)
@@ -119,6 +120,19 @@ test "the advice says when to keep the setting, and when a change doesn't pay" w
 
     free = "--idle-power 0 --sleep-power 0 --transition-energy 0 --latency-price 0"
     expect sleepfit("{free} gaps").stdout.ends_with("to 2s makes no difference to the cost.\n")
+  })
+}
+
+// With these bursts and pauses the cost is least near 22 ms, between the round 20 ms and 25 ms.
+test "a setting that beats every round number is kept" with scenarios {
+  gaps = draw_gaps([(0.9, 4500.0), (0.1, 250_000.0)], 5000).map(gap => "{gap}\n").join("")
+  with_tool(() => {
+    report = sleepfit("--current 22ms", input: gaps).stdout
+    expect report.contains("Chosen:  22ms ") and report.ends_with("Keep the current timeout.\n")
+
+    // It isn't added to the user's own list, and the report admits what the change costs.
+    listed = sleepfit("--current 22ms --candidate 20ms --candidate 25ms", input: gaps).stdout
+    expect listed.ends_with("No allowed candidate is as cheap as the current timeout.\n")
   })
 }
 

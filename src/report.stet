@@ -15,14 +15,14 @@ fn counted(count: Int, one: Str, many: Str) -> Text {
   "{count.with_commas()} {if count == 1 { one } else { many }}"
 }
 
-pub fn summary(recording: Recording) -> Text {
+fn summary(recording: Recording) -> Text {
   gaps = counted(recording.histogram.total, "gap", "gaps")
   buckets = counted(recording.histogram.occupied().size, "bucket", "buckets")
   skipped = counted(recording.skipped, "line", "lines")
   "Read {gaps} into {buckets}{if recording.skipped > 0 { ", and skipped {skipped}" } else { "" }}.\n"
 }
 
-pub fn components(mixture: Mixture) -> Text {
+fn components(mixture: Mixture) -> Text {
   var rows: List<List<Text>> = [["weight", "mean gap", "rate (1/s)"]]
   for part in mixture.components() {
     rows.push([
@@ -37,7 +37,7 @@ pub fn components(mixture: Mixture) -> Text {
 
 // No mixture of exponentials has a peak, so it can't describe a device that's woken on a schedule.
 // The costs would look just as exact, so the report has to say so.
-pub fn fit_quality(mixture: Mixture, recording: Recording) -> Text {
+fn fit_quality(mixture: Mixture, recording: Recording) -> Text {
   misfit = fitting.misfit(mixture, recording.histogram.occupied())
   text = "The fit's largest error in the chance of sleeping is {units.percent(misfit)}.\n"
   if not fitting.is_poor(misfit, recording.histogram.total) { return text }
@@ -53,7 +53,7 @@ fn marker(choice: Choice, cost: Cost) -> Str {
   }
 }
 
-pub fn curve(choice: Choice) -> Text {
+fn curve(choice: Choice) -> Text {
   var rows: List<List<Text>> = [
     ["timeout", "sleeps", "idle", "sleep", "transition", "latency", "total", ""],
   ]
@@ -96,11 +96,20 @@ fn verdict(choice: Choice) -> Text {
   "{change} saves {amount} ({units.percent(saving / choice.current.total())})."
 }
 
-pub fn comparison(choice: Choice, range: Range) -> Text {
+fn comparison(choice: Choice, range: Range) -> Text {
   var text = "Chosen:  {describe(choice.best)}\nCurrent: {describe(choice.current)}\n"
   if not range.allows(choice.current.timeout) {
     text += "The current timeout is outside the allowed range.\n"
   }
 
   "{text}{verdict(choice)}\n"
+}
+
+pub fn whole(recording: Recording, mixture: Mixture, choice: Choice, range: Range) -> Text {
+  [
+    summary(recording),
+    components(mixture) + fit_quality(mixture, recording),
+    curve(choice),
+    comparison(choice, range),
+  ].join("\n")
 }
