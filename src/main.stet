@@ -165,6 +165,40 @@ fn advise(options: Options, recording: Recording) -> Advice {
 }
 
 fn main() -> u8 {
+  // Each step gets what the one before gave, so the advice that's printed is for the user's own
+  // options and recording. Nothing else is printed, apart from the help.
+  claim before read_recording(file) {
+    any cli.read<Options>(_, _, _, _, _) returned options { file == options.file }
+  }
+
+  claim before advise(options, recording) {
+    last cli.read<Options> returned given
+      and identical(given, options)
+      and last read_recording returned read
+      and identical(read, recording)
+  }
+
+  claim before report.whole(recording, mixture, chosen, range) {
+    any advise(options, advised) returned advice {
+      identical(advised, recording)
+        and identical(advice, Advice { mixture, choice: chosen })
+        and range == options.range()
+    }
+  }
+
+  claim before io.write_stdout(printed) {
+    any report.whole(_, _, _, _) returned text { printed == text.bytes }
+  }
+
+  claim never uses Stdout except [io.write_stdout, cli.read, cli.report]
+
+  // Exit codes 0 and 1 mean that the report was written, and 0 that no line was skipped.
+  claim every read_recording(_) returned recording {
+    if result <= 1 { (result == 0) == (recording.skipped == 0) }
+  }
+
+  claim if read_recording called { (result <= 1) == (io.write_stdout returned _) }
+
   options = cli.read<Options>("sleepfit") catch e { return cli.report(e) }
   recording = read_recording(options.file) catch e { return stop(:no_report, "{e}") }
   if recording.histogram.total == 0 { return stop(:no_report, "there are no gaps to fit") }
