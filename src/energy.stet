@@ -31,6 +31,14 @@ const micros_per_ms = 1000.0
 pub fn Device.expected_cost(self, mixture: Mixture, timeout: Time) -> Cost {
   claim result.timeout == timeout
 
+  // No wake latency is too short to be charged for. The bounds keep the product within a float's
+  // range.
+  claim if @wake_latency > 0s
+      and 1e-20 <= @latency_price <= 1e20
+      and 1e-20 <= result.sleep_chance <= 1.0 {
+    result.latency > 0.0
+  }
+
   micros = F64(timeout.micros())
   sleep_chance = mixture.chance_beyond(micros)
   Cost {

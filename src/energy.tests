@@ -12,6 +12,12 @@ test "a timeout beyond every gap only idles" {
   expect cost.sleep_chance == 0.0 and is_within(cost.total(), 1050.0, 1e-12)
 }
 
+test "a wake latency is priced to the microsecond" {
+  (wake_latency, price) = each((1us, 0.05), (250us, 12.5), (2999us, 149.95), (1.5s, 75_000.0))
+  cost = Device { ..sensor, wake_latency }.expected_cost(mixture_of([(1.0, 100_000.0)]), 0s)
+  expect is_within(cost.latency, price, 1e-12)
+}
+
 // What the sensor spends on one gap, in microjoules.
 fn spent_on(gap_ms: F64, timeout_ms: F64) -> F64 {
   if gap_ms <= timeout_ms { return 10.5 * gap_ms }
@@ -24,4 +30,63 @@ test "the expected cost is what a device spends on average" {
   timeout_ms = each(0, 3, 20, 500)
   spent = gaps.sum(gap => spent_on(F64(gap) / 1000.0, F64(timeout_ms))) / F64(gaps.size)
   expect is_within(sensor.expected_cost(mixture_of(parts), timeout_ms * 1ms).total(), spent, 0.015)
+}
+
+// Integrates `spent` over the gaps from `from` to `to` microseconds, by Simpson's rule, for gaps
+// that are exponential with this mean. Those more than 40 means past `from` are too rare to count.
+fn integral(mean: F64, from: F64, to: F64, spent: fn(F64) -> F64) -> F64 {
+  intervals = 400
+  step = min(to - from, 40.0 * mean) / F64(intervals)
+  var sum = 0.0
+  for index in 0..=intervals {
+    gap = from + step * F64(index)
+    factor = if index == 0 or index == intervals { 1.0 } else if index % 2 == 1 { 4.0 } else { 2.0 }
+    sum += factor * spent(gap) * (-gap / mean).exp() / mean
+  }
+
+  sum * step / 3.0
+}
+
+fn is_close(actual: F64, expected: F64) -> Bool {
+  actual.is_near(expected, 1e-5 * expected + 1e-200)
+}
+
+// Each part is a component's share of the gaps, less one, and the log of its mean, in twelfths.
+type Parts = List<(u8, u8)> where 1 <= it.size <= 6
+
+// The amounts are in thousandths, and the times in microseconds.
+test "each part of the cost is the integral of what a gap costs, for any device" (
+  drawn: Parts,
+  amounts: [u32; 4],
+  latency: u32,
+  timeout: u32,
+) {
+  shares = drawn.sum(part => F64(part.0) + 1.0)
+  parts = drawn.map(part => ((F64(part.0) + 1.0) / shares, (F64(part.1) / 12.0).exp()))
+  device = Device {
+    idle_power: F64(amounts[0]) / 1000.0,
+    sleep_power: F64(amounts[1]) / 1000.0,
+    transition_energy: F64(amounts[2]) / 1000.0,
+    wake_latency: Int(latency) * 1us,
+    latency_price: F64(amounts[3]) / 1000.0,
+  }
+
+  limit = F64(timeout)
+  var chance = 0.0, idle_micros = 0.0, asleep_micros = 0.0
+  for (weight, mean) in parts {
+    chance += weight * integral(mean, limit, F64.infinity(), _ => 1.0)
+    idle_micros += weight * integral(mean, 0.0, limit, gap => gap)
+    idle_micros += weight * integral(mean, limit, F64.infinity(), _ => limit)
+    asleep_micros += weight * integral(mean, limit, F64.infinity(), gap => gap - limit)
+  }
+
+  cost = device.expected_cost(mixture_of(parts), Int(timeout) * 1us)
+  idle = device.idle_power * idle_micros / 1000.0
+  sleep = device.sleep_power * asleep_micros / 1000.0
+  transition = device.transition_energy * chance
+  delay = device.latency_price * chance * F64(latency) / 1000.0
+  expect is_close(cost.sleep_chance, chance)
+  expect is_close(cost.idle, idle) and is_close(cost.sleep, sleep)
+  expect is_close(cost.transition, transition) and is_close(cost.latency, delay)
+  expect is_close(cost.total(), idle + sleep + transition + delay)
 }
