@@ -26,6 +26,46 @@ test "rates that are only three times apart are told apart" {
   expect_recovered([(0.5, 1000.0), (0.5, 3000.0)], 50_000, 0.1)
 }
 
+// Equal shares of the gaps, whose means are 20 times apart.
+fn ladder(rungs: Size) -> List<(F64, F64)> {
+  List.filled_by(rungs, rung => (1.0 / F64(rungs), 50.0 * 20.0.powi(rung)))
+}
+
+test "each kind of gap gets a component, up to six" {
+  expect_recovered(ladder(each(2..=6)), 30_000, 0.1)
+}
+
+test "a seventh kind doesn't" {
+  expect fit(buckets_of(draw_gaps(ladder(7), 7000))).components().size == 6
+}
+
+// How much a second component adds to the log-likelihood of some short gaps and one pause. The
+// descents start from the answer that's expected, and not from where `fit` would start them.
+fn gain_from_second(buckets: [Bucket], gap_count: F64, pause: F64) -> F64 {
+  share = 1.0 / gap_count
+  one = descend(Fit(mixture_of([(1.0, 1000.0)]), buckets), buckets)
+  two = descend(Fit(mixture_of([(1.0 - share, 1000.0), (share, pause)]), buckets), buckets)
+  (one.loss - two.loss) * gap_count
+}
+
+test "a component is added once it gains the log of the number of gaps, and at least 2" {
+  (gap_count, needed) = each((2, 2.0), (100, 4.605))
+  short_gaps = draw_gaps([(1.0, 1000.0)], gap_count - 1)
+
+  // The pause grows a bucket at a time, until it earns a component.
+  var pause = 5000, last_gain = 0.0
+  loop {
+    buckets = buckets_of(short_gaps + [pause])
+    gain = gain_from_second(buckets, F64(gap_count), F64(pause))
+    expect fit(buckets).components().size == if gain > needed { 2 } else { 1 }
+    if gain > needed { break }
+    last_gain = gain
+    pause += pause / 16
+  }
+
+  expect last_gain > 0.85 * needed  // So the limit was tried closely from below.
+}
+
 test "a single long pause gets a component of its own" {
   gaps = draw_gaps([(1.0, 1000.0)], 9999) + [3_600_000_000]
   [short, long] = fit(buckets_of(gaps)).components() else panic("expected two components")
