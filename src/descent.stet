@@ -18,9 +18,14 @@ pub fn Fit.new(mixture: Mixture, buckets: [Bucket]) -> Fit {
   Fit { mixture, loss: likelihood.loss(mixture, buckets) }
 }
 
+// The loss that a fit keeps is that of its own mixture.
+spec fn is_current(fit: Fit, buckets: [Bucket]) -> Bool {
+  identical(fit.loss, likelihood.loss(fit.mixture, buckets))
+}
+
 // Returns the fit after a step, or none if the step leaves the valid mixtures or doesn't help.
 fn Fit.after(self, step: Parameters, buckets: [Bucket]) -> Fit? {
-  claim if result is some(next) { next.loss < @loss }
+  claim if result is some(next) { next.loss < @loss and is_current(next, buckets) }
 
   next = Fit(try Mixture.of(@mixture.parameters + step), buckets)
   if next.loss < @loss and next.loss.is_finite() { next } else { none }
@@ -52,7 +57,7 @@ fn dot(a: Parameters, b: Parameters) -> F64 {
 
 pub fn descend(start: Fit, buckets: [Bucket]) -> Fit {
   // The descent never makes a fit worse.
-  claim result.loss < start.loss or identical(result, start)
+  claim (result.loss < start.loss and is_current(result, buckets)) or identical(result, start)
 
   gap_count = F64(buckets.sum(bucket => bucket.count))
   var fit = start, last_step = Parameters {}, streak = 0, step_size = 1.0

@@ -93,6 +93,29 @@ test "any recording keeps its mean" (first: Gap, rest: List<Gap>) {
   expect_mean_kept(rest + [first])
 }
 
+// Each cluster is a number of gaps, less one, and the log of their mean, in twelfths.
+type Clusters = List<(u8, u8)> where 1 <= it.size <= 4
+
+test "no small change to a weight or a rate improves a fit" (clusters: Clusters, seed: u16) {
+  gaps = clusters.flat_map(((count, log_mean)) => {
+    draw_gaps([(1.0, (F64(log_mean) / 12.0).exp())], Int(count) + 1, seed: seed)
+  })
+
+  buckets = buckets_of(gaps)
+  fitted = fit(buckets)
+  for slot, weight in fitted.parameters.weights {
+    for (weight_change, rate_change) in [(0.05, 0.0), (-0.05, 0.0), (0.0, 0.05), (0.0, -0.05)] {
+      var nudge = Parameters {}
+      nudge.weights[slot] = weight * weight_change
+      nudge.log_rates[slot] = rate_change
+      nearby = Mixture.of(fitted.parameters + nudge) else panic("the nudge is small")
+
+      // Sampling noise in the log-likelihood is about 1.
+      expect (loss(fitted, buckets) - loss(nearby, buckets)) * F64(gaps.size) < 0.001
+    }
+  }
+}
+
 test "a timer's regular gaps are a poor fit" {
   // An exponential ends 1 - 1/e of its gaps before its mean, and the timer ends none.
   buckets = buckets_of(List.filled(100, Gap(20)))

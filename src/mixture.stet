@@ -21,6 +21,15 @@ pub type Mixture { pub readonly parameters: Parameters }
 // Rescales the weights to sum to one. Returns none if one of them is negative or NaN, or if they
 // are far from summing to one already, which means that a step was too long.
 pub fn Mixture.of(parameters: Parameters) -> Mixture? {
+  claim if parameters.weights.all(weight => 0.0 <= weight <= 1.0)
+      and 0.5 <= parameters.weights.sum() <= 2.0 {
+    result is not none
+  }
+
+  claim if result is some(mixture) {
+    identical(mixture.parameters.log_rates, parameters.log_rates)
+  }
+
   total = parameters.weights.sum()
   if not (parameters.weights.all(weight => 0.0 <= weight <= 2.0) and 0.5 <= total <= 2.0) {
     return none
@@ -36,6 +45,10 @@ pub data Component { weight: F64, mean: F64 }
 
 // Returns the components that are in use, shortest mean first.
 pub fn Mixture.components(self) -> List<Component> {
+  // The costs and the report see a mixture only through these, so none may be lost or made up.
+  claim result.size == @parameters.weights.count(weight => weight > 0.0)
+  claim every part in result { part.weight > 0.0 and @parameters.weights.has(part.weight) }
+
   var found = List<Component>()
   for slot, weight in @parameters.weights {
     if weight > 0.0 {
