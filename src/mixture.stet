@@ -61,7 +61,9 @@ pub fn Mixture.components(self) -> List<Component> {
 
 // The chance that a gap outlasts `time`.
 pub fn Mixture.chance_beyond(self, time: F64) -> F64 {
-  @components().sum(part => part.weight * (-time / part.mean).exp())
+  // The weights may add up to a hair under or over one, and a certainty has to be exactly one.
+  parts = @components()
+  parts.sum(part => part.weight * (-time / part.mean).exp()) / parts.sum(part => part.weight)
 }
 
 // The expected length of the part of a gap that comes before `time`.

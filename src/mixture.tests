@@ -29,3 +29,15 @@ test "the parts before and after any time make up the mean gap" (time: u32) {
   mixture = mixture_of([(0.75, 40.0), (0.25, 9000.0)])
   expect is_within(mixture.time_before(F64(time)) + mixture.time_beyond(F64(time)), 2280.0, 1e-12)
 }
+
+// In order of their means, these weights add up to 0.9999999999999999.
+expect mixture_of([(0.1, 9000.0), (0.2, 700.0), (0.7, 40.0)]).chance_beyond(0.0) == 1.0
+
+type Shares = List<u8> where 1 <= it.size <= 6
+
+test "a chance starts at one, and is never more" (shares: Shares, time: u8) {
+  total = shares.sum(share => F64(share) + 1.0)
+  mixture =
+    mixture_of(shares.map(share => ((F64(share) + 1.0) / total, 1e18 / F64(Int(share) + 1))))
+  expect mixture.chance_beyond(0.0) == 1.0 and mixture.chance_beyond(F64(time)) <= 1.0
+}
