@@ -128,3 +128,13 @@ test "gaps drawn from a mixture aren't, however few there are" {
   buckets = buckets_of(draw_gaps([(0.8, 800.0), (0.2, 90_000.0)], count, seed: each(1..=5)))
   expect not is_poor(misfit(fit(buckets), buckets), count)
 }
+
+test "a misfit is also measured where a bucket ends" {
+  // No gap outlasts 1 microsecond, but this exponential expects 1/e^(1/20) of them to.
+  expect misfit(mixture_of([(1.0, 20.0)]), buckets_of([0])).is_near(0.951, 0.001)
+}
+
+test "a poor fit is off by more than 5 points, and by more than chance" {
+  expect not is_poor(0.049, 1_000_000) and is_poor(0.051, 1_000_000)
+  expect not is_poor(0.16, 100) and is_poor(0.17, 100)
+}
