@@ -71,6 +71,13 @@ test "bad lines anywhere are each reported, and don't change the advice" (sample
   })
 }
 
+test "a very long bad line doesn't hide the gaps after it" with scenarios {
+  with_tool(() => {
+    run = sleepfit("", input: "{"x".repeat(200_000)}\n100\n")
+    expect run.stdout.starts_with("Read 1 gap into 1 bucket, and skipped 1 line.\n")
+  })
+}
+
 test "there's no report without gaps" with scenarios {
   with_tool(() => {
     expect sleepfit("", input: "\n") == refusal("there are no gaps to fit")
