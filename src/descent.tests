@@ -15,6 +15,15 @@ test "two components are recovered from a poor guess" {
   expect is_within(long.weight, 0.1, 0.07) and is_within(long.mean, 80_000.0, 0.07)
 }
 
+// Similar rates make a long, flat valley, which takes far more steps than the other tests need.
+test "the descent follows a long valley to its end" {
+  parts = [(0.5, 1000.0), (0.5, 1600.0)]
+  buckets = buckets_of(draw_gaps(parts, 100_000))
+  from_afar = descend(Fit(mixture_of([(0.999, 1200.0), (0.001, 9000.0)]), buckets), buckets)
+  from_truth = descend(Fit(mixture_of(parts), buckets), buckets)
+  expect (from_afar.loss - from_truth.loss).abs() * 100_000.0 < 0.01
+}
+
 test "a step that would make a weight negative is refused" {
   buckets = buckets_of([10, 20])
   fit = Fit(mixture_of([(0.5, 15.0), (0.5, 1e6)]), buckets)
