@@ -122,6 +122,15 @@ fn advise(options: Options, recording: Recording) -> Advice {
     == (not options.candidates.is_empty()
       and not options.candidates.any(timeout => allows(options, timeout)))
 
+  claim if fails Refusal.overflow {
+    mixture = fitting.fit(recording.histogram.occupied())
+    not cost_of(options, mixture, options.current).total().is_finite() or any timeout: Time {
+      is_candidate(options, timeout)
+        and allows(options, timeout)
+        and not cost_of(options, mixture, timeout).total().is_finite()
+    }
+  }
+
   // Both timeouts are priced for the user's device, under the mixture that fits their recording.
   claim if succeeds {
     identical(result.mixture, fitting.fit(recording.histogram.occupied()))
@@ -132,7 +141,7 @@ fn advise(options: Options, recording: Recording) -> Advice {
       and identical(result.choice.current, cost_of(options, result.mixture, options.current))
   }
 
-  // The choice is an allowed candidate, and no other is cheaper.
+  // The choice is an allowed candidate, and no other is cheaper, or longer and just as cheap.
   claim if succeeds {
     is_candidate(options, result.choice.best.timeout)
       and allows(options, result.choice.best.timeout)
@@ -141,8 +150,24 @@ fn advise(options: Options, recording: Recording) -> Advice {
   claim if succeeds {
     every timeout: Time {
       if is_candidate(options, timeout) and allows(options, timeout) {
-        result.choice.best.total() <= cost_of(options, result.mixture, timeout).total()
+        total = cost_of(options, result.mixture, timeout).total()
+        result.choice.best.total() < total
+          or (result.choice.best.total() == total and timeout <= result.choice.best.timeout)
       }
+    }
+  }
+
+  // The curve has the cost of each allowed candidate, and of nothing else.
+  claim if succeeds {
+    every timeout: Time {
+      (is_candidate(options, timeout) and allows(options, timeout))
+        == any cost in result.choice.curve { cost.timeout == timeout }
+    }
+  }
+
+  claim if succeeds {
+    every cost in result.choice.curve {
+      identical(cost, cost_of(options, result.mixture, cost.timeout))
     }
   }
 
@@ -197,7 +222,7 @@ fn main() -> u8 {
     if result <= 1 { (result == 0) == (recording.skipped == 0) }
   }
 
-  claim if read_recording called { (result <= 1) == (io.write_stdout returned _) }
+  claim if cli.read<Options> returned _ { (result <= 1) == (io.write_stdout returned _) }
 
   options = cli.read<Options>("sleepfit") catch e { return cli.report(e) }
   recording = read_recording(options.file) catch e { return stop(:no_report, "{e}") }
