@@ -52,15 +52,32 @@ A mixture of exponentials can't describe gaps that cluster around a period, so t
 | 3 | The report couldn't be written. |
 
 ## What's proved
-- Every gap belongs to exactly one bucket. Adding it raises that bucket's count by one and no other's, and the counts add up to the number of gaps added.
-- A line adds one gap exactly when it's a nonnegative integer that fits in 63 bits. A skipped line leaves the buckets alone.
-- Every mixture, and so the one after each step, has nonnegative weights that sum to one, to within 1e-14. Each step is checked as it's taken, and one that would make a weight negative is retried shorter.
-- The chosen timeout is a candidate within the allowed range, and no other candidate in that range has a lower cost, as the program computes it from the fitted mixture.
-- The default candidates include the current setting whenever it's allowed.
+The proofs cover every run that finishes. That the tool doesn't crash is only tested.
+
+**The recording**
+- A line adds a gap exactly when it's a nonnegative integer that fits in 63 bits, and the gap is that integer. Any other line leaves the buckets alone, and gets one message unless it's blank. Splitting the input into lines, and what the message says, are only tested.
+- Every gap is in exactly one of the buckets that the fit is given. Each bucket counts just the gaps between its ends, none is wider than a microsecond plus a sixteenth of its start, and the counts add up to the number of gaps read.
+
+**The fit**
+- Every mixture, and so the one after each step, has nonnegative weights that sum to one, to within 1e-14.
+- A descent never lowers the likelihood, as the program computes it. That it finds a good fit is only tested.
+
+**The choice,** in terms of the options that you gave. A cost here is what the program's formula gives for your device, under the mixture that it fitted to your recording. The formula is only tested.
+- The chosen timeout is a candidate from `--min-timeout` to `--max-timeout`, and no other candidate in that range costs less. Of those that tie, it's the longest.
+- If you list no candidates and `--current` is allowed, the choice costs no more than it does.
+- The cost curve has the cost of every allowed candidate, and of nothing else.
+- Given some gaps, the choice is refused only if none of your candidates is allowed, or a cost overflows.
+- However short a wake latency is, it isn't rounded to free. That's for prices from 1e-20 to 1e20, and a chance of sleeping of at least 1e-20.
+
+**The output**
+- Apart from the help, all that's printed to standard output is the report that's made from that choice. That its words and numbers match the choice is only tested.
+- Once the options are accepted, the exit code is 0 or 1 exactly when the report was written, and it's then 0 exactly when no line was skipped.
 
 ## What's only tested
-- That the fit is a good one. Tests recover known mixtures, and compare the gradient with finite differences. A descent can stop short of the best possible fit.
-- The cost formula, against a device that's simulated gap by gap.
-- Reading the options and passing them on, the messages for skipped lines, the printed report and its warning, and a recording of five million gaps.
+- That the fit is a good one. Tests recover known mixtures of one to six components, try the limit at which a component is added, check that no small change improves a fit, and compare the gradient with finite differences. A descent can stop short of the best possible fit.
+- The cost formula. Each of its parts is compared with a numerical integral, for generated devices and mixtures, and its total with a device that's simulated gap by gap.
+- Parsing the options, the round numbers among the default candidates, the printed report and its warning, and a recording of five million gaps.
 
-That the costs don't overflow is checked on every run.
+## What's checked on every run
+- That no step makes a weight negative. One that would is refused, and a shorter one is tried.
+- That the costs don't overflow.
