@@ -143,6 +143,23 @@ test "a setting that beats every round number is kept" with scenarios {
   })
 }
 
+// These gaps average 41 ms, and it takes 50 ms of sleep to repay a wake-up, so the longest timeout
+// is the best. At 1.5 s the cost is already the same to sixteen digits.
+test "the best setting isn't given up for a rounding error" with scenarios {
+  with_tool(() => {
+    report = sleepfit("--current 2s", input: "5000\n20000\n40000\n99000\n").stdout
+    expect report.lines().last() == "Keep the current timeout."
+  })
+}
+
+test "if sleeping changes nothing, every timeout ties and the longest is chosen" with scenarios {
+  with_tool(() => {
+    no_effect = "--sleep-power 10.5 --transition-energy 0 --latency-price 0"
+    report = sleepfit(no_effect, input: "1000\n").stdout
+    expect report.lines().last() == "Changing to 2s makes no difference to the cost."
+  })
+}
+
 test "a cheaper candidate that the device doesn't allow is left out" with scenarios {
   with_tool(() => {
     left_out = "sleepfit: left out the candidate 999us, which is outside the allowed range\n"
