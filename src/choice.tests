@@ -13,6 +13,7 @@ test "gaps that repay a wake-up call for the shortest timeout" {
 
 test "gaps that don't call for the longest" {
   expect best_for([(1.0, 40_000.0)], Range { shortest: 1ms, longest: 333ms }) == 333ms
+  for mean in 100..50_000 by 100 { expect best_for([(1.0, F64(mean))]) == 10s }
 }
 
 // The cost is least where the mixture's hazard rate falls to one in 50 ms, which is at 21.7 ms.

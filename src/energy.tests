@@ -54,6 +54,11 @@ fn is_close(actual: F64, expected: F64) -> Bool {
 // Each part is a component's share of the gaps, less one, and the log of its mean, in twelfths.
 type Parts = List<(u8, u8)> where 1 <= it.size <= 6
 
+fn parts_of(drawn: Parts) -> List<(F64, F64)> {
+  shares = drawn.sum(part => F64(part.0) + 1.0)
+  drawn.map(part => ((F64(part.0) + 1.0) / shares, (F64(part.1) / 12.0).exp()))
+}
+
 // The amounts are in thousandths, and the times in microseconds.
 test "each part of the cost is the integral of what a gap costs, for any device" (
   drawn: Parts,
@@ -61,8 +66,7 @@ test "each part of the cost is the integral of what a gap costs, for any device"
   latency: u32,
   timeout: u32,
 ) {
-  shares = drawn.sum(part => F64(part.0) + 1.0)
-  parts = drawn.map(part => ((F64(part.0) + 1.0) / shares, (F64(part.1) / 12.0).exp()))
+  parts = parts_of(drawn)
   device = Device {
     idle_power: F64(amounts[0]) / 1000.0,
     sleep_power: F64(amounts[1]) / 1000.0,
@@ -89,4 +93,37 @@ test "each part of the cost is the integral of what a gap costs, for any device"
   expect is_close(cost.idle, idle) and is_close(cost.sleep, sleep)
   expect is_close(cost.transition, transition) and is_close(cost.latency, delay)
   expect is_close(cost.total(), idle + sleep + transition + delay)
+}
+
+// Whether a sleep repays its wake-up depends only on the mean, since an exponential has no memory.
+// So if all the components agree, the curve slopes one way, however flat it becomes.
+test "the cost never moves against what sleeping is worth" (
+  drawn: Parts,
+  idle_power: u8,
+  sleep_power: u8,
+  transition_energy: u16,
+) {
+  device = Device {
+    idle_power: F64(idle_power),
+    sleep_power: F64(each(sleep_power, idle_power)),
+    transition_energy: F64(transition_energy),
+    wake_latency: 0s,
+    latency_price: 0.0,
+  }
+
+  mixture = mixture_of(parts_of(drawn))
+  gains = mixture.components().map(part => {
+    (device.idle_power - device.sleep_power) * part.mean / 1000.0 - device.transition_energy
+  })
+
+  // The timeouts grow by a sixteenth, until they are far beyond the longest mean.
+  var timeout = 0us
+  while timeout < 100h {
+    longer = timeout + timeout / 16 + 1us
+    cost = device.expected_cost(mixture, timeout).total()
+    later_cost = device.expected_cost(mixture, longer).total()
+    if gains.all(gain => gain <= 0.0) { expect later_cost <= cost }
+    if gains.all(gain => gain >= 0.0) { expect later_cost >= cost }
+    timeout = longer
+  }
 }
