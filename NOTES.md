@@ -21,7 +21,7 @@
 - Gaps below 32 microseconds have a bucket each. Above that, a bucket is a sixteenth as wide as its start.
 - A component is added only if it raises the log-likelihood by more than the log of the number of gaps, and by more than 2. Each descent stops when it settles, or after 5,000 steps.
 - The same gaps give the same report, in any order.
-- If costs tie, the longer timeout is chosen, since it delays fewer requests.
+- If costs tie, the longer timeout is chosen, since it delays fewer requests. Costs that agree to about sixteen digits count as a tie.
 - A `--candidate` outside the allowed range is left out with a message, which doesn't change the exit code. The current setting isn't added to candidates that the user lists.
 - A current setting outside the allowed range is still priced and compared, but is never chosen.
 - A fit is poor if its chance of sleeping is off the recording's by more than 5 percentage points at some bucket's end, and by more than chance explains. The warning doesn't change the exit code.

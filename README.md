@@ -67,7 +67,7 @@ The proofs cover every run that finishes. That the tool doesn't crash is only te
 - If you list no candidates and `--current` is allowed, the choice costs no more than it does.
 - The cost curve has the cost of every allowed candidate, and of nothing else.
 - Given some gaps, the choice is refused only if none of your candidates is allowed, or a cost overflows.
-- However short a wake latency is, it isn't rounded to free. That's for prices from 1e-20 to 1e20, and a chance of sleeping of at least 1e-20.
+- However short a wake latency is, the latency part of a cost isn't rounded to free. That's for prices from 1e-20 to 1e20, and a chance of sleeping of at least 1e-20. That the total includes it is only tested.
 
 **The output**
 - Apart from the help, all that's printed to standard output is the report that's made from that choice. That its words and numbers match the choice is only tested.
@@ -75,7 +75,7 @@ The proofs cover every run that finishes. That the tool doesn't crash is only te
 
 ## What's only tested
 - That the fit is a good one. Tests recover known mixtures of one to six components, try the limit at which a component is added, check that no small change improves a fit, and compare the gradient with finite differences. A descent can stop short of the best possible fit.
-- The cost formula. Each of its parts is compared with a numerical integral, for generated devices and mixtures, and its total with a device that's simulated gap by gap.
+- The cost formula. Its parts and its total are compared with a numerical integral, for generated devices and mixtures, and its total with a device that's simulated gap by gap. Where sleeping pays for every component or for none, tests check that rounding never tilts the curve the wrong way.
 - Parsing the options, the round numbers among the default candidates, the printed report and its warning, and a recording of five million gaps.
 
 ## What's checked on every run

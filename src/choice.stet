@@ -44,17 +44,17 @@ fn allowed_in_order(range: Range, candidates: [Time]) -> List<Time> {
 fn last_cheapest(curve: [Cost]) -> Int? {
   claim (result is none) == curve.is_empty()
   claim if result is some(best) {
-    0 <= best < curve.size and every cost in curve { not (cost.total() < curve[best].total()) }
+    0 <= best < curve.size and every cost in curve { not (cost.total < curve[best].total) }
   }
 
   claim if result is some(best) {
-    every later in best + 1..curve.size { not (curve[later].total() <= curve[best].total()) }
+    every later in best + 1..curve.size { not (curve[later].total <= curve[best].total) }
   }
 
   if curve.is_empty() { return none }
   var best = 0
   for index, cost in curve {
-    if cost.total() <= curve[best].total() { best = index }
+    if cost.total <= curve[best].total { best = index }
   }
 
   best
@@ -77,8 +77,8 @@ pub fn choose(
 ) -> Choice {
   claim fails Refusal.none_allowed == not candidates.any(timeout => range.allows(timeout))
   claim if fails Refusal.overflow {
-    not device.expected_cost(mixture, current).total().is_finite() or any timeout in candidates {
-      range.allows(timeout) and not device.expected_cost(mixture, timeout).total().is_finite()
+    not device.expected_cost(mixture, current).total.is_finite() or any timeout in candidates {
+      range.allows(timeout) and not device.expected_cost(mixture, timeout).total.is_finite()
     }
   }
 
@@ -93,7 +93,7 @@ pub fn choose(
   claim if succeeds {
     every timeout in candidates {
       if range.shortest <= timeout <= range.longest {
-        result.best.total() <= device.expected_cost(mixture, timeout).total()
+        result.best.total <= device.expected_cost(mixture, timeout).total
       }
     }
   }
@@ -102,7 +102,7 @@ pub fn choose(
   claim if succeeds {
     every timeout in candidates {
       if result.best.timeout < timeout <= range.longest {
-        result.best.total() < device.expected_cost(mixture, timeout).total()
+        result.best.total < device.expected_cost(mixture, timeout).total
       }
     }
   }
@@ -132,7 +132,7 @@ pub fn choose(
   curve = timeouts.map(timeout => device.expected_cost(mixture, timeout))
   current_cost = device.expected_cost(mixture, current)
   best = curve[last_cheapest(curve) else fail Refusal.none_allowed]
-  if not (curve.all(cost => cost.total().is_finite()) and current_cost.total().is_finite()) {
+  if not (curve.all(cost => cost.total.is_finite()) and current_cost.total.is_finite()) {
     fail Refusal.overflow
   }
 

@@ -74,5 +74,5 @@ test "any range has a choice, which is no worse than an allowed setting" (
   mixture = mixture_of([(0.9, 4500.0), (0.1, 250_000.0)])
   choice = choose(sensor, mixture, range, default_candidates(range, current), current)
   expect range.allows(choice.best.timeout)
-  if range.allows(current) { expect choice.best.total() <= choice.current.total() }
+  if range.allows(current) { expect choice.best.total <= choice.current.total }
 }

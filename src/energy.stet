@@ -21,12 +21,33 @@ pub data Cost {
   sleep: F64,
   transition: F64,
   latency: F64,
+  total: F64,  // the sum of those four, to within rounding
 }
-
-pub fn Cost.total(self) -> F64 { @idle + @sleep + @transition + @latency }
 
 // A milliwatt for a millisecond is a microjoule.
 const micros_per_ms = 1000.0
+
+// The price of delaying one request.
+fn Device.delay_cost(self) -> F64 {
+  @latency_price * (F64(@wake_latency.micros()) / micros_per_ms)
+}
+
+// The whole cost of a timeout, for gaps that are exponential with this mean. Both are in
+// microseconds. As the timeout grows, the cost moves from that of sleeping at once to that of
+// staying awake. It's written as the cheaper of those plus a single term that varies, so rounding
+// can make two timeouts tie, but can't swap them. A sum of the four parts would wobble in its last
+// digit where the curve is flat, and that would decide the choice.
+fn Device.total_cost(self, mean: F64, timeout: F64) -> F64 {
+  mean_ms = mean / micros_per_ms
+  awake = @idle_power * mean_ms
+  asleep = @sleep_power * mean_ms + @transition_energy + @delay_cost()
+  exponent = -timeout / mean
+  if awake <= asleep {
+    awake + (asleep - awake) * exponent.exp()
+  } else {
+    asleep + (awake - asleep) * -exponent.expm1()
+  }
+}
 
 pub fn Device.expected_cost(self, mixture: Mixture, timeout: Time) -> Cost {
   claim result.timeout == timeout
@@ -47,6 +68,7 @@ pub fn Device.expected_cost(self, mixture: Mixture, timeout: Time) -> Cost {
     idle: @idle_power * (mixture.time_before(micros) / micros_per_ms),
     sleep: @sleep_power * (mixture.time_beyond(micros) / micros_per_ms),
     transition: sleep_chance * @transition_energy,
-    latency: sleep_chance * @latency_price * (F64(@wake_latency.micros()) / micros_per_ms),
+    latency: sleep_chance * @delay_cost(),
+    total: mixture.components().sum(part => part.weight * @total_cost(part.mean, micros)),
   }
 }

@@ -4,12 +4,12 @@ test "a timeout of zero always sleeps" {
   cost = sensor.expected_cost(mixture_of([(1.0, 100_000.0)]), 0s)
   expect cost.sleep_chance == 1.0 and cost.idle == 0.0 and is_within(cost.sleep, 50.0, 1e-12)
   expect cost.transition == 400.0 and cost.latency == 100.0
-  expect is_within(cost.total(), 550.0, 1e-12)
+  expect is_within(cost.total, 550.0, 1e-12)
 }
 
 test "a timeout beyond every gap only idles" {
   cost = sensor.expected_cost(mixture_of([(1.0, 100_000.0)]), 24h)
-  expect cost.sleep_chance == 0.0 and is_within(cost.total(), 1050.0, 1e-12)
+  expect cost.sleep_chance == 0.0 and is_within(cost.total, 1050.0, 1e-12)
 }
 
 test "a wake latency is priced to the microsecond" {
@@ -29,7 +29,7 @@ test "the expected cost is what a device spends on average" {
   gaps = draw_gaps(parts, 100_000)
   timeout_ms = each(0, 3, 20, 500)
   spent = gaps.sum(gap => spent_on(F64(gap) / 1000.0, F64(timeout_ms))) / F64(gaps.size)
-  expect is_within(sensor.expected_cost(mixture_of(parts), timeout_ms * 1ms).total(), spent, 0.015)
+  expect is_within(sensor.expected_cost(mixture_of(parts), timeout_ms * 1ms).total, spent, 0.015)
 }
 
 // Integrates `spent` over the gaps from `from` to `to` microseconds, by Simpson's rule, for gaps
@@ -92,7 +92,7 @@ test "each part of the cost is the integral of what a gap costs, for any device"
   expect is_close(cost.sleep_chance, chance)
   expect is_close(cost.idle, idle) and is_close(cost.sleep, sleep)
   expect is_close(cost.transition, transition) and is_close(cost.latency, delay)
-  expect is_close(cost.total(), idle + sleep + transition + delay)
+  expect is_close(cost.total, idle + sleep + transition + delay)
 }
 
 // Whether a sleep repays its wake-up depends only on the mean, since an exponential has no memory.
@@ -120,8 +120,8 @@ test "the cost never moves against what sleeping is worth" (
   var timeout = 0us
   while timeout < 100h {
     longer = timeout + timeout / 16 + 1us
-    cost = device.expected_cost(mixture, timeout).total()
-    later_cost = device.expected_cost(mixture, longer).total()
+    cost = device.expected_cost(mixture, timeout).total
+    later_cost = device.expected_cost(mixture, longer).total
     if gains.all(gain => gain <= 0.0) { expect later_cost <= cost }
     if gains.all(gain => gain >= 0.0) { expect later_cost >= cost }
     timeout = longer

@@ -124,10 +124,10 @@ fn advise(options: Options, recording: Recording) -> Advice {
 
   claim if fails Refusal.overflow {
     mixture = fitting.fit(recording.histogram.occupied())
-    not cost_of(options, mixture, options.current).total().is_finite() or any timeout: Time {
+    not cost_of(options, mixture, options.current).total.is_finite() or any timeout: Time {
       is_candidate(options, timeout)
         and allows(options, timeout)
-        and not cost_of(options, mixture, timeout).total().is_finite()
+        and not cost_of(options, mixture, timeout).total.is_finite()
     }
   }
 
@@ -150,9 +150,9 @@ fn advise(options: Options, recording: Recording) -> Advice {
   claim if succeeds {
     every timeout: Time {
       if is_candidate(options, timeout) and allows(options, timeout) {
-        total = cost_of(options, result.mixture, timeout).total()
-        result.choice.best.total() < total
-          or (result.choice.best.total() == total and timeout <= result.choice.best.timeout)
+        total = cost_of(options, result.mixture, timeout).total
+        result.choice.best.total < total
+          or (result.choice.best.total == total and timeout <= result.choice.best.timeout)
       }
     }
   }
@@ -173,7 +173,7 @@ fn advise(options: Options, recording: Recording) -> Advice {
 
   // A user who lists no candidates is never told to leave an allowed setting for a costlier one.
   claim if succeeds and options.candidates.is_empty() and allows(options, options.current) {
-    result.choice.best.total() <= result.choice.current.total()
+    result.choice.best.total <= result.choice.current.total
   }
 
   candidates = if options.candidates.is_empty() {

@@ -66,7 +66,7 @@ fn curve(choice: Choice) -> Text {
       units.number(cost.sleep),
       units.number(cost.transition),
       units.number(cost.latency),
-      units.number(cost.total()),
+      units.number(cost.total),
       marker(choice, cost),
     ])
   }
@@ -77,7 +77,7 @@ fn curve(choice: Choice) -> Text {
 
 fn describe(cost: Cost) -> Text {
   timeout = units.exact_time(cost.timeout)
-  total = units.number(cost.total())
+  total = units.number(cost.total)
   "{timeout} costs {total} uJ per gap, and sleeps in {units.percent(cost.sleep_chance)} of gaps."
 }
 
@@ -85,7 +85,7 @@ fn verdict(choice: Choice) -> Text {
   if choice.best.timeout == choice.current.timeout { return "Keep the current timeout." }
 
   change = "Changing to {units.exact_time(choice.best.timeout)}"
-  saving = choice.current.total() - choice.best.total()
+  saving = choice.current.total - choice.best.total
   if saving == 0.0 { return "{change} makes no difference to the cost." }
 
   amount = "{units.number(saving.abs())} uJ per gap"
@@ -93,7 +93,7 @@ fn verdict(choice: Choice) -> Text {
     return "{change} adds {amount}. No allowed candidate is as cheap as the current timeout."
   }
 
-  "{change} saves {amount} ({units.percent(saving / choice.current.total())})."
+  "{change} saves {amount} ({units.percent(saving / choice.current.total)})."
 }
 
 fn comparison(choice: Choice, range: Range) -> Text {

@@ -55,7 +55,7 @@ test "the report prints the choice that was made, and every cost on the curve" (
   rows = rows_under("Expected cost per gap, in uJ", report)
   expect rows.size == choice.curve.size
   for index, cost in choice.curve {
-    energies = [cost.idle, cost.sleep, cost.transition, cost.latency, cost.total()]
+    energies = [cost.idle, cost.sleep, cost.transition, cost.latency, cost.total]
     expect rows[index][..2] == [units.exact_time(cost.timeout), units.percent(cost.sleep_chance)]
     expect rows[index][2..7] == energies.map(units.number)
 
@@ -66,13 +66,13 @@ test "the report prints the choice that was made, and every cost on the curve" (
 
   for (label, cost) in [("Chosen: ", choice.best), ("Current:", choice.current)] {
     expect report.contains(
-      "\n{label} {units.exact_time(cost.timeout)} costs {units.number(cost.total())} uJ"
+      "\n{label} {units.exact_time(cost.timeout)} costs {units.number(cost.total)} uJ"
     )
   }
 
   expect report.contains("outside the allowed range") == not range.allows(current)
-  expect report.contains(" saves ") == (choice.best.total() < choice.current.total())
-  expect report.contains(" adds ") == (choice.best.total() > choice.current.total())
+  expect report.contains(" saves ") == (choice.best.total < choice.current.total)
+  expect report.contains(" adds ") == (choice.best.total > choice.current.total)
   expect report.contains("Changing to {units.exact_time(choice.best.timeout)} ")
     == (choice.best.timeout != current)
 }
