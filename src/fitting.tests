@@ -39,6 +39,16 @@ test "a seventh kind doesn't" {
   expect fit(buckets_of(draw_gaps(ladder(7), 7000))).components().size == 6
 }
 
+// With two components, one of them lies between two kinds of gap. A third then helps little
+// wherever it's put, unless that one moves as well.
+test "a kind of gap isn't missed because two others have made up for it" {
+  parts = [(1.0 / 3.0, 5000.0), (1.0 / 3.0, 25_000.0), (1.0 / 3.0, 125_000.0)]
+  buckets = buckets_of(draw_gaps(parts, 1500, seed: 60))
+  fitted = fit(buckets)
+  expect fitted.components().size == 3
+  expect loss(fitted, buckets) <= loss(mixture_of(parts), buckets)
+}
+
 // How much a second component adds to the log-likelihood of some short gaps and one pause. The
 // descents start from the answer that's expected, and not from where `fit` would start them.
 fn gain_from_second(buckets: [Bucket], gap_count: F64, pause: F64) -> F64 {
