@@ -26,9 +26,9 @@ test "rates that are only three times apart are told apart" {
   expect_recovered([(0.5, 1000.0), (0.5, 3000.0)], 50_000, 0.1)
 }
 
-// Equal shares of the gaps, whose means are 20 times apart.
-fn ladder(rungs: Size) -> List<(F64, F64)> {
-  List.filled_by(rungs, rung => (1.0 / F64(rungs), 50.0 * 20.0.powi(rung)))
+// Equal shares of the gaps, whose means are `ratio` times apart.
+fn ladder(rungs: Size, ratio: F64 = 20.0) -> List<(F64, F64)> {
+  List.filled_by(rungs, rung => (1.0 / F64(rungs), 50.0 * ratio.powi(rung)))
 }
 
 test "each kind of gap gets a component, up to six" {
@@ -47,6 +47,19 @@ test "a kind of gap isn't missed because two others have made up for it" {
   fitted = fit(buckets)
   expect fitted.components().size == 3
   expect loss(fitted, buckets) <= loss(mixture_of(parts), buckets)
+}
+
+// The log-likelihood of the gaps, less the price of each component. Sampling noise is about 1.
+fn score(mixture: Mixture, buckets: [Bucket], gap_count: F64) -> F64 {
+  -loss(mixture, buckets) * gap_count - F64(mixture.components().size) * gap_count.ln()
+}
+
+// Short recordings of kinds that overlap have the most false summits.
+test "the search does as well as a descent that's told the true mixture" {
+  parts = ladder(each(2, 3, 4), ratio: each(3.0, 8.0))
+  buckets = buckets_of(draw_gaps(parts, 200, seed: each(1..=30)))
+  told = descend(Fit(mixture_of(parts), buckets), buckets).mixture
+  expect score(fit(buckets), buckets, 200.0) > score(told, buckets, 200.0) - 1.0
 }
 
 // How much a second component adds to the log-likelihood of some short gaps and one pause. The
