@@ -1,5 +1,5 @@
 // Fits a mixture to the buckets. A descent only finds the best mixture near its start, so this
-// begins with one component, and adds each further one where it helps most.
+// begins with one component, and tries several starts for each further one.
 import ./buckets { Bucket }
 import ./descent { Fit, descend }
 import ./mixture { Mixture, Parameters, max_components }
@@ -48,6 +48,29 @@ fn best_addition(mixture: Mixture, slot: Int, buckets: [Bucket], gap_count: F64)
   trials.min_by(trial => trial.loss) else panic("there's at least one gap")
 }
 
+// Halves a component's weight, and moves the two halves apart. The second goes in an unused slot.
+fn with_split(mixture: Mixture, parent: Int, slot: Int) -> Mixture {
+  var parameters = mixture.parameters
+  parameters.weights[parent] /= 2.0
+  parameters.weights[slot] = parameters.weights[parent]
+  parameters.log_rates[slot] = parameters.log_rates[parent] + 0.5
+  parameters.log_rates[parent] -= 0.5
+  Mixture.of(parameters) else panic("the weights still sum to one")
+}
+
+// The best fit with one more component, in this slot. An addition finds a kind of gap that was left
+// out. A split finds two kinds that share a component, which only shows once both halves have
+// moved.
+fn grown(mixture: Mixture, slot: Int, buckets: [Bucket], gap_count: F64) -> Fit {
+  var best = descend(best_addition(mixture, slot, buckets, gap_count), buckets)
+  for parent in 0..slot {
+    split = descend(Fit(with_split(mixture, parent, slot), buckets), buckets)
+    if split.loss < best.loss { best = split }
+  }
+
+  best
+}
+
 // How much a component has to add to the log-likelihood, so that noise isn't fitted. This is the
 // Bayesian information criterion for two parameters, or Akaike's where that's stricter.
 fn component_penalty(gap_count: F64) -> F64 { max(gap_count.ln(), 2.0) }
@@ -58,7 +81,7 @@ pub fn fit(buckets: [Bucket]) -> Mixture {
   gap_count = F64(buckets.sum(bucket => bucket.count))
   var best = descend(single_component(buckets, gap_count), buckets)
   for slot in 1..max_components {
-    larger = descend(best_addition(best.mixture, slot, buckets, gap_count), buckets)
+    larger = grown(best.mixture, slot, buckets, gap_count)
     if (best.loss - larger.loss) * gap_count <= component_penalty(gap_count) { break }
     best = larger
   }
