@@ -31,3 +31,13 @@ test "a step that would make a weight negative is refused" {
   expect fit.after(toward_short * 0.4, buckets) is not none
   expect fit.after(toward_short * 0.6, buckets) is none
 }
+
+// A full step takes the last weight, which explains no gap, down to zero. These weights add up to a
+// hair under one, so it ends a hair below zero, and the step is refused.
+test "a shorter step is tried when the full one is refused" {
+  buckets = buckets_of([1000, 2000, 3000])
+  start = Fit(mixture_of([(0.56, 100.0), (0.34, 200.0), (0.1, 1.0)]), buckets)
+  full_step = downhill(start.mixture, likelihood.gradient(start.mixture, buckets))
+  expect start.after(full_step, buckets) is none
+  expect is_within(descend(start, buckets).mixture.time_beyond(0.0), 2000.0, 0.03)
+}

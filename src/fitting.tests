@@ -96,6 +96,14 @@ test "a single long pause gets a component of its own" {
   expect is_within(long.weight, 1e-4, 0.01) and is_within(long.mean, 3.6e9, 0.04)
 }
 
+// No split reaches these, and a new component with much more than their share makes the fit worse.
+test "a few very short gaps get a component of their own" {
+  count = each(5, 50, 500)
+  gaps = draw_gaps([(1.0, 10.0)], count) + draw_gaps([(0.5, 1e9), (0.5, 1e12)], 10_000 - count)
+  [short, _, _] = fit(buckets_of(gaps)).components() else panic("expected three components")
+  expect is_within(short.weight, F64(count) / 10_000.0, 0.05) and short.mean < 30.0
+}
+
 // A maximum-likelihood mixture has the mean of its sample. Here that's only known to within a
 // bucket, and energy is proportional to it.
 fn expect_mean_kept(gaps: [Gap]) {
