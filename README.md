@@ -56,6 +56,7 @@ The proofs cover every run that finishes. That the tool doesn't crash is only te
 
 **The recording**
 - A line adds a gap exactly when it's a nonnegative integer that fits in 63 bits, and the gap is that integer. Any other line leaves the buckets alone, and gets one message unless it's blank. Splitting the input into lines, and what the message says, are only tested.
+- If reading fails partway, the part that was read is never taken for the whole recording.
 - Every gap is in exactly one of the buckets that the fit is given. Each bucket counts just the gaps between its ends, none is wider than a microsecond plus a sixteenth of its start, and the counts add up to the number of gaps read.
 
 **The fit**
@@ -70,6 +71,7 @@ The proofs cover every run that finishes. That the tool doesn't crash is only te
 - However short a wake latency is, the latency part of a cost isn't rounded to free. That's for prices from 1e-20 to 1e20, and a chance of sleeping of at least 1e-20. That the total includes it is only tested.
 
 **The output**
+- Once the options are accepted, the tool tries to write a report unless the recording can't be read or has no gaps, or the choice is refused.
 - Apart from the help, all that's printed to standard output is the report that's made from that choice. That its words and numbers match the choice is only tested.
 - Once the options are accepted, the exit code is 0 or 1 exactly when the report was written, and it's then 0 exactly when no line was skipped.
 

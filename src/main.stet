@@ -61,6 +61,9 @@ fn read_recording(file: cli.FileOrDash?) -> Recording {
     result.lines == Recording.add_line.calls.size and result.skipped == Log.line.calls.size
   }
 
+  // A read that fails partway never passes for a shorter recording.
+  claim if succeeds { io.Reader.each_line returned _ }
+
   var recording = Recording()
   io.reader_or_stdin(file?.path()).each_line(line => {
     // Every line is counted or reported, unless it's blank.
@@ -216,6 +219,14 @@ fn main() -> u8 {
   }
 
   claim never uses Stdout except [io.write_stdout, cli.read, cli.report]
+
+  // No step is left out, unless one before it failed or the recording has no gaps.
+  claim after cli.read<Options>(_, _, _, _, _) returned _ { read_recording called }
+  claim after read_recording(_) returned recording {
+    recording.histogram.total == 0 or advise called
+  }
+
+  claim after advise(_, _) returned _ { io.write_stdout called }
 
   // Exit codes 0 and 1 mean that the report was written, and 0 that no line was skipped.
   claim every read_recording(_) returned recording {
