@@ -78,7 +78,7 @@ The proofs cover every run that finishes. That the tool doesn't crash is only te
 ## What's only tested
 - That the fit is a good one. Tests recover known mixtures of one to six components, try the limit at which a component is added, check that no small change improves a fit, compare the search with a descent from the true mixture, and compare the gradient with finite differences. A descent can stop short of the best possible fit.
 - The cost formula. Its parts and its total are compared with a numerical integral, for generated devices and mixtures, and its total with a device that's simulated gap by gap. Where sleeping pays for every component or for none, tests check that rounding never tilts the curve the wrong way.
-- Parsing the options, the round numbers among the default candidates, the printed report and its warning, and a recording of five million gaps.
+- Parsing the options, the round numbers among the default candidates, the printed report and its warning, and a recording of five million gaps. Generated devices and recordings, up to the largest values, each have to end in a report or a refusal.
 
 ## What's checked on every run
 - That no step makes a weight negative. One that would is refused, and a shorter one is tried.

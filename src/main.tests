@@ -1,5 +1,6 @@
 // These tests run the real main on a simulated machine.
 import server/scenarios { CommandResult, run_command }
+import ./buckets { Gap }
 import ./samples { draw_gaps }
 
 fn with_tool(scene: fn()) {
@@ -188,4 +189,38 @@ test "periodic gaps get a warning" with scenarios {
     run = sleepfit("", input: "1000000\n".repeat(50))
     expect run.exit_code == 0 and run.stdout.contains("Warning: that's a poor fit")
   })
+}
+
+// The command line takes no infinite amounts.
+type FiniteAmount = F64 where it >= 0.0 and it.is_finite()
+
+test "any device and recording get a report, unless the costs overflow" (
+  amounts: [FiniteAmount; 4],
+  times: [Time; 4],
+  first: Gap,
+  rest: List<Gap>,
+) {
+  options = Options {
+    file: none,
+    idle_power: amounts[0],
+    sleep_power: amounts[1],
+    transition_energy: amounts[2],
+    latency_price: amounts[3],
+    wake_latency: times[0],
+    min_timeout: min(times[1], times[2]),
+    max_timeout: max(times[1], times[2]),
+    current: times[3],
+    candidates: [],
+  }
+
+  var recording = Recording()
+  for gap in rest + [first] { _ = recording.add_line("{gap}") }
+  advice = advise(options, recording) catch e {
+    expect e == Refusal.overflow and amounts.any(amount => amount > 1e290)
+    return
+  }
+
+  text = report.whole(recording, advice.mixture, advice.choice, options.range())
+  expect text.contains("\nChosen:  {units.exact_time(advice.choice.best.timeout)} ")
+  expect not text.contains("NaN") and not text.contains("Infinity")
 }
