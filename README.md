@@ -36,13 +36,13 @@ Current: 50ms costs 132.7 uJ per gap, and sleeps in 7.45% of gaps.
 Changing to 20ms saves 14.12 uJ per gap (10.64%).
 ```
 
-Powers are in milliwatts and energies in microjoules, and `--latency-price` is in microjoules per millisecond. Times take a unit, as in `250us`, `2ms` or `1.5s`.
+Powers are in milliwatts and energies in microjoules, and `--latency-price` is in microjoules per millisecond. Times take a unit, as in `250us`, `2ms` or `1.5s`, and have to come to whole microseconds.
 
 A gap costs the idle power until the timeout. If it lasts longer, it also costs the sleep power for the rest, one transition, and the price of the wake latency.
 
 The candidates are the ends of the allowed range, ten round numbers in each decade between them, and the current setting if it's allowed. If the device only has certain settings, give each one with `--candidate`.
 
-A mixture of exponentials can't describe gaps that cluster around a period, so the report warns of a poor fit.
+A mixture of exponentials can't describe gaps that cluster around a period, so the report warns if the fit is poor. A cluster of less than about a tenth of the gaps can pass without a warning and still make the advice wrong, so be wary of a timeout that's just below one of the device's own periods.
 
 | Exit code | Meaning |
 |-|-|
