@@ -184,6 +184,13 @@ test "impossible devices are refused" with scenarios {
   })
 }
 
+test "one tick of a 32 kHz clock is refused, with the reason" with scenarios {
+  with_tool(() => {
+    expect sleepfit("--candidate 30.518us", input: "5000\n")
+      == refusal("--candidate has to come to whole microseconds (see --help)")
+  })
+}
+
 test "periodic gaps get a warning" with scenarios {
   with_tool(() => {
     run = sleepfit("", input: "1000000\n".repeat(50))
