@@ -191,6 +191,45 @@ test "one tick of a 32 kHz clock is refused, with the reason" with scenarios {
   })
 }
 
+// These come from the help, so that an option that's added later is tested too.
+fn time_options() -> List<Text> {
+  rows = sleepfit("--help").stdout.lines().map(line => line.words().map(word => "{word}"))
+  found = rows.filter(row => row.get(1) == "TIME").map(row => row[0])
+  expect found.size >= 5
+  found
+}
+
+test "every option takes a time in whole microseconds, and says so of any other" (
+  micros: u16,
+  millionths: u16,
+  is_joined: Bool,
+) with scenarios {
+  (unit, places) = each(("us", 6), ("ms", 9), ("s", 12))
+  fraction = each(0, Int(millionths) + 1)
+  picos = Int(micros) * 1_000_000 + fraction
+  written = "{picos / 10.pow(places)}.{(picos % 10.pow(places)).zero_pad(places)}{unit}"
+  with_tool(() => {
+    for option in time_options() {
+      run = sleepfit("{option}{if is_joined { "=" } else { " " }}{written} gaps")
+      if fraction == 0 {
+        expect run == sleepfit("{option} {micros}us gaps") and not run.stderr.contains(" has to ")
+      } else {
+        expect run == refusal("{option} has to come to whole microseconds (see --help)")
+      }
+    }
+  })
+}
+
+test "what isn't a length of time at all isn't blamed on microseconds" with scenarios {
+  written = each("soon", "30.518", "1,5ms", "-1ms", "37000y", "")
+  with_tool(() => {
+    for option in time_options() {
+      expect sleepfit("{option}={written} gaps")
+        == refusal("{option} has to be a length of time, such as 250ms, 30s or 1h30m (see --help)")
+    }
+  })
+}
+
 test "periodic gaps get a warning" with scenarios {
   with_tool(() => {
     run = sleepfit("", input: "1000000\n".repeat(50))
