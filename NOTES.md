@@ -22,6 +22,7 @@ None.
 - Gaps below 32 microseconds have a bucket each. Above that, a bucket is a sixteenth as wide as its start.
 - A component is added only if it raises the log-likelihood by more than the log of the number of gaps, and by more than 2. Each descent stops when it settles, or after 5,000 steps.
 - If an option other than `--candidate` is repeated, its last value counts.
+- A time that doesn't come to whole microseconds is refused with exit code 2, and the message names the option and gives that reason. A negative time is told that it has to be a length of time.
 - The same gaps give the same report, in any order.
 - If costs tie, the longer timeout is chosen, since it delays fewer requests. Costs that agree to about sixteen digits count as a tie.
 - A `--candidate` outside the allowed range is left out with a message, which doesn't change the exit code. The current setting isn't added to candidates that the user lists.

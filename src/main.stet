@@ -2,6 +2,7 @@
 import cli
 import io
 import system
+import time
 import ./choice { Choice, Range, Refusal }
 import ./energy { Amount, Cost, Device, Time }
 import ./fitting
@@ -54,6 +55,20 @@ table Outcome   | exit_code: u8 {
 
 fn stop(outcome: Outcome, message: Str) -> u8 {
   io.report(outcome.exit_code, "sleepfit: {system.unquoted_line(message)}")
+}
+
+// std/cli says that a time such as 30.518us isn't a length of time, so this gives the real reason.
+// `parse_duration` reads the same forms, but rounds them down to the microsecond.
+fn explained(error: cli.Error) -> cli.Error {
+  if error.reason is not :bad_duration { return error }
+  position = error.position else return error
+  arguments = Env.args()
+  written = arguments[position].trim_prefix("{error.name}=")
+  if time.parse_duration(written) is some(rounded) and rounded >= 0s {
+    return cli.invalid("sleepfit", "{error.name} has to come to whole microseconds")
+  }
+
+  error
 }
 
 fn read_recording(file: cli.FileOrDash?) -> Recording {
@@ -235,7 +250,7 @@ fn main() -> u8 {
 
   claim if cli.read<Options> returned _ { (result <= 1) == (io.write_stdout returned _) }
 
-  options = cli.read<Options>("sleepfit") catch e { return cli.report(e) }
+  options = cli.read<Options>("sleepfit") catch e { return cli.report(explained(e)) }
   recording = read_recording(options.file) catch e { return stop(:no_report, "{e}") }
   if recording.histogram.total == 0 { return stop(:no_report, "there are no gaps to fit") }
 
