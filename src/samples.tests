@@ -1,8 +1,9 @@
 // Known devices, mixtures and recordings, for the other tests.
 import random
 import ./buckets { Bucket, Gap, Histogram }
-import ./energy { Device }
+import ./energy { Device, Time }
 import ./mixture { Mixture, Parameters }
+import ./tally { Tally }
 
 // A wake-up costs 500 microjoules in all, which 50 ms of sleep pays back.
 pub const sensor = Device {
@@ -28,6 +29,12 @@ pub fn buckets_of(gaps: [Gap]) -> List<Bucket> {
   var histogram = Histogram()
   for gap in gaps { histogram.add(gap) }
   histogram.occupied()
+}
+
+pub fn tally_of(timeouts: [Time], gaps: [Gap]) -> Tally {
+  var tally = Tally(timeouts)
+  for gap in gaps { tally.add(gap) }
+  tally
 }
 
 // Draws gaps from a mixture, and rounds them down as a timer would.
