@@ -237,6 +237,116 @@ test "periodic gaps get a warning" with scenarios {
   })
 }
 
+// Gaps that are evenly spread over the quantiles of an exponential.
+fn bursts(count: Size, mean: F64) -> Text {
+  List
+    .filled_by(count, index => {
+      "{(-mean * ((F64(index) + 0.5) / F64(count)).ln()).floor()}\n"
+    })
+    .join("")
+}
+
+test "a timer that the fit smooths away gets a warning" with scenarios {
+  gaps = bursts(928, 500.0) + "50000\n".repeat(70) + "400000\n1600000\n"
+  with_tool(() => {
+    run = sleepfit("--min-timeout 20ms --max-timeout 100ms --current 100ms", input: gaps)
+    expect run == CommandResult {
+      stdout: """
+        Read 1,000 gaps into 116 buckets.
+
+        Fitted components
+            weight  mean gap  rate (1/s)
+            0.9225   491.6us        2034
+           0.07544   48.36ms       20.68
+          0.002049   945.1ms       1.058
+        The fit's largest error in the chance of sleeping is 4.29%.
+
+        Expected cost per gap, in uJ
+          timeout  sleeps   idle  sleep  transition  latency  total
+             20ms   5.19%  18.16  2.154       20.76    5.189  46.26  <- chosen
+             25ms   4.70%  20.76  2.031       18.79    4.698  46.28
+             30ms   4.26%  23.10  1.919       17.02    4.255  46.30
+             40ms   3.50%  27.16  1.726       13.98    3.495  46.36
+             50ms   2.88%  30.49  1.567       11.51    2.877  46.45
+             60ms   2.37%  33.24  1.436       9.496    2.374  46.55
+             80ms   1.63%  37.39  1.239       6.524    1.631  46.79
+            100ms   1.14%  40.27  1.102       4.554    1.138  47.06  <- current
+
+        Chosen:  20ms costs 46.26 uJ per gap, and sleeps in 5.19% of gaps.
+        Current: 100ms costs 47.06 uJ per gap, and sleeps in 1.14% of gaps.
+        Changing to 20ms saves 0.7964 uJ per gap (1.69%).
+        Warning: on the recorded gaps themselves, 60ms costs 22.75% less than the chosen timeout.
+        There 60ms costs 44.82 uJ per gap, the chosen 58.02, and the current 45.62.
+
+        """,
+    }
+  })
+}
+
+// The lines after those that price the chosen and the current timeout.
+fn ending(run: CommandResult) -> List<Text> {
+  rest = run.stdout.cut_text("\nCurrent: ").1 else panic("there's no report")
+  rest.lines()[1..].map(line => "{line}")
+}
+
+fn with_timer(period: Gap) -> Text { bursts(93, 500.0) + "{period}\n".repeat(7) + "1000000\n" }
+
+test "a gap just under a timeout doesn't sleep, though it shares a bucket with it" with scenarios {
+  listed = "--candidate 20ms --candidate 30ms --candidate 50ms --candidate 60ms"
+  with_tool(() => {
+    run = sleepfit("--max-timeout 10s --current 100ms {listed}", input: "{with_timer(49_999)}-3\n")
+    expect run.exit_code == 1
+      and ending(run) == [
+        "Changing to 20ms saves 31.65 uJ per gap (33.63%).",
+        "Warning: on the recorded gaps themselves, 50ms costs 16.27% less than the chosen timeout.",
+        "There 50ms costs 56.05 uJ per gap, the chosen 66.94, and the current 61.00.",
+      ]
+  })
+}
+
+const short_candidates = "--candidate 20ms --candidate 30ms --candidate 40ms"
+
+test "an unlisted current setting gets a warning if it saves more than 2%" with scenarios {
+  with_tool(() => {
+    over = sleepfit("--max-timeout 10s --current 146ms {short_candidates}", with_timer(50_000))
+    expect over.exit_code == 0
+      and ending(over) == [
+        "Changing to 20ms saves 44.00 uJ per gap (41.33%).",
+        "Warning: on the recorded gaps themselves, 146ms costs 2.07% less than the chosen timeout.",
+        "There 146ms costs 65.55 uJ per gap, the chosen 66.94, and the current 65.55.",
+      ]
+
+    under = sleepfit("--max-timeout 10s --current 147ms {short_candidates}", with_timer(50_000))
+    expect under.exit_code == 0
+    expect ending(under) == ["Changing to 20ms saves 44.23 uJ per gap (41.46%)."]
+  })
+}
+
+test "a current setting that isn't allowed is no rival" with scenarios {
+  with_tool(() => {
+    run = sleepfit("--max-timeout 40ms --current 100ms {short_candidates}", with_timer(50_000))
+    expect run.exit_code == 0
+      and ending(run) == [
+        "The current timeout is outside the allowed range.",
+        "Changing to 20ms saves 31.65 uJ per gap (33.63%).",
+      ]
+  })
+}
+
+test "a poor fit gets both warnings, and the longest of the rivals that tie" with scenarios {
+  gaps = bursts(320, 2000.0) + "60000\n".repeat(80)
+  listed = "--candidate 15ms --candidate 80ms --candidate 100ms"
+  with_tool(() => {
+    run = sleepfit("--max-timeout 10s --current 15ms {listed}", input: gaps)
+    expect run.exit_code == 0 and run.stdout.contains("Warning: that's a poor fit")
+    expect ending(run) == [
+      "Keep the current timeout.",
+      "Warning: on the recorded gaps themselves, 100ms costs 6.55% less than the chosen timeout.",
+      "There 100ms costs 142.8 uJ per gap, the chosen 152.8, and the current 152.8.",
+    ]
+  })
+}
+
 // The command line takes no infinite amounts.
 type FiniteAmount = F64 where it >= 0.0 and it.is_finite()
 
