@@ -347,6 +347,74 @@ test "a poor fit gets both warnings, and the longest of the rivals that tie" wit
   })
 }
 
+// Times are drawn in steps of 10 ms, so that gaps often fall on a timeout or just beside one.
+type Step = Int where 0 <= it <= 12
+type Offset = Int where -1 <= it <= 1
+type DrawnGaps = List<(Step, Offset)> where 1 <= it.size <= 12
+
+// The amounts are in tenths, so that the model below is exact.
+data DrawnDevice { idle: u8, sleep: u8, transition: u16, price: u8, latency_micros: u16 }
+
+fn DrawnDevice.arguments(self) -> Text {
+  "--idle-power {@idle}e-1 --sleep-power {@sleep}e-1 --transition-energy {@transition}e-1"
+    + " --latency-price {@price}e-1 --wake-latency {@latency_micros}us"
+}
+
+// A slow model of what a timeout would have cost for all the gaps, in tenths of a nanojoule.
+fn DrawnDevice.spent(self, gaps: [Int], timeout: Duration) -> Int {
+  limit = timeout.micros()
+  wake_up = 1000 * Int(@transition) + Int(@price) * @latency_micros
+  gaps.sum(gap => {
+    if gap < limit { gap * @idle } else { limit * @idle + (gap - limit) * @sleep + wake_up }
+  })
+}
+
+test "the report warns exactly when going through the gaps finds a rival that saves over 2%" (
+  drawn_device: DrawnDevice,
+  drawn_gaps: DrawnGaps,
+  ends: (Step, Step),
+  current_step: Step,
+  listed_steps: List<Step>,
+) with scenarios {
+  typical = DrawnDevice { idle: 105, sleep: 5, transition: 1000, price: 50, latency_micros: 2000 }
+  drawn = each(typical, drawn_device)
+  gaps = drawn_gaps.map(((step, offset)) => max(step * 10_000 + offset, 0))
+  range = Range { shortest: min(ends.0, ends.1) * 10ms, longest: max(ends.0, ends.1) * 10ms }
+  current = current_step * 10ms
+  listed = listed_steps.map(step => Time(step * 10ms))
+  candidates = if listed.is_empty() { choice.default_candidates(range, current) } else { listed }
+  allowed = candidates.filter(timeout => range.shortest <= timeout <= range.longest)
+  rivals = (candidates + [current]).filter(timeout => range.shortest <= timeout <= range.longest)
+  timeouts = "--min-timeout {range.shortest} --max-timeout {range.longest} --current {current}"
+    + listed.map(timeout => " --candidate {timeout}").join("")
+
+  with_tool(() => {
+    run = sleepfit("{drawn.arguments()} {timeouts}", input: gaps.map(gap => "{gap}\n").join(""))
+    expect run.exit_code == if allowed.is_empty() { 2 } else { 0 }
+    if allowed.is_empty() { return }
+
+    chosen = allowed.first_where(timeout => {
+      run.stdout.contains("\nChosen:  {units.exact_time(timeout)} ")
+    }) else panic("an allowed candidate is chosen")
+
+    best = rivals.min_by(rival => (drawn.spent(gaps, rival), -rival.micros())) else chosen
+    totals = [best, chosen, current].map(timeout => drawn.spent(gaps, timeout))
+    saved = totals[1] - totals[0]
+    if saved * 100 <= totals[1] * 2 {
+      expect not ending(run).any(line => line.starts_with("Warning") or line.starts_with("There"))
+      return
+    }
+
+    name = units.exact_time(best)
+    saving = units.percent(F64(saved) / F64(totals[1]))
+    costs = totals.map(total => units.number(F64(total) / F64(10_000 * gaps.size)))
+    expect ending(run).last_items(2) == [
+      "Warning: on the recorded gaps themselves, {name} costs {saving} less than the chosen timeout.",
+      "There {name} costs {costs[0]} uJ per gap, the chosen {costs[1]}, and the current {costs[2]}.",
+    ]
+  })
+}
+
 // The command line takes no infinite amounts.
 type FiniteAmount = F64 where it >= 0.0 and it.is_finite()
 
