@@ -10,6 +10,10 @@ None.
 4. The chosen timeout is one of the candidates, and the device allows it.
 5. No other allowed candidate has a lower expected cost under the fitted model.
 6. Unless I list the candidates myself, I'm never told to leave an allowed setting for one that costs more under the fitted model.
+7. The report warns exactly when a rival would have saved more than 2% of the chosen timeout's recorded cost, and it names the best one. The rivals are the allowed candidates, and the current setting if it's allowed.
+8. That warning never names, as the cheaper timeout, one that the device doesn't allow.
+9. The check against the recording never changes the chosen timeout, or another line of the report.
+10. Memory doesn't grow with the number of gaps.
 
 ## Other rules
 - The user gives the time that waking takes, as `--wake-latency`.
@@ -18,13 +22,15 @@ None.
 - The user may list the candidates. Otherwise they're round numbers across the allowed range.
 - The mixture has as many components as the recording supports, up to six.
 - Blank lines are ignored without a message, and so is space around a number. A header, a fraction, a unit or a number of 2^63 or more makes a line unreadable, so it's skipped.
-- A recorded gap of n microseconds stands for a time from n up to n + 1, so a gap of 0 is valid.
+- In the fit, a recorded gap of n microseconds stands for a time from n up to n + 1, so a gap of 0 is valid. In a recorded cost it's just n.
 - Gaps below 32 microseconds have a bucket each. Above that, a bucket is a sixteenth as wide as its start.
 - A component is added only if it raises the log-likelihood by more than the log of the number of gaps, and by more than 2. Each descent stops when it settles, or after 5,000 steps.
 - If an option other than `--candidate` is repeated, its last value counts.
 - A time that doesn't come to whole microseconds is refused with exit code 2, and the message names the option and gives that reason. A negative time is told that it has to be a length of time.
 - The same gaps give the same report, in any order.
-- If costs tie, the longer timeout is chosen, since it delays fewer requests. Costs that agree to about sixteen digits count as a tie.
+- If expected costs tie, the longer timeout is chosen, since it delays fewer requests. Costs that agree to about sixteen digits count as a tie.
 - A `--candidate` outside the allowed range is left out with a message, which doesn't change the exit code. The current setting isn't added to candidates that the user lists.
 - A current setting outside the allowed range is still priced and compared, but is never chosen.
+- Recorded costs are compared exactly, taking each amount as the decimal that the user wrote (to a float's 15 or more digits). So a saving of just 2% gets no warning, and one a hair above it is printed as 2.00%.
+- There's no report if the recorded cost of a rival or of the current setting overflows, even if there would have been no warning. The cost is a mean, so a sum that's too large for a float doesn't count.
 - A fit is poor if its chance of sleeping is off the recording's by more than 5 percentage points at some bucket's end, and by more than chance explains. The warning doesn't change the exit code.

@@ -42,13 +42,22 @@ A gap costs the idle power until the timeout. If it lasts longer, it also costs 
 
 The candidates are the ends of the allowed range, ten round numbers in each decade between them, and the current setting if it's allowed. If the device only has certain settings, give each one with `--candidate`.
 
-A mixture of exponentials can't describe gaps that cluster around a period, so the report warns if the fit is poor. A cluster of less than about a tenth of the gaps can pass without a warning and still make the advice wrong, so be wary of a timeout that's just below one of the device's own periods.
+A mixture of exponentials can't describe gaps that cluster around a period, so the report warns if the fit is poor. A small cluster, as from a timer, can pass that test and still make the advice wrong. So the report also checks the choice against the recording itself, and may end like this:
+
+```text
+Warning: on the recorded gaps themselves, 60ms costs 22.75% less than the chosen timeout.
+There 60ms costs 44.82 uJ per gap, the chosen 58.02, and the current 45.62.
+```
+
+Those three figures are *recorded costs*: the mean of what each gap that was read would have cost, by its own length and not its bucket. A gap that's just as long as the timeout sleeps. The *rivals* are the allowed candidates, and the current setting if it's allowed, even if you list candidates without it. The best rival has the lowest recorded cost, and is the longest of any that tie. The warning appears if it saves more than 2% of the chosen timeout's recorded cost.
+
+The warning changes neither the choice nor the exit code. On a hundred gaps or fewer it may be chance, so record more before you act on it.
 
 | Exit code | Meaning |
 |-|-|
 | 0 | The report is complete. |
 | 1 | The report is complete, but negative or unreadable lines were skipped. Standard error lists them. |
-| 2 | There's no report, because of a bad option, an unreadable file, or no gaps or allowed candidates. |
+| 2 | There's no report, because of a bad option, an unreadable file, no gaps or allowed candidates, or a cost that overflows. |
 | 3 | The report couldn't be written. |
 
 ## What's proved

@@ -6,6 +6,7 @@ import time
 import ./choice { Choice, Range, Refusal }
 import ./energy { Amount, Cost, Device, Time }
 import ./fitting
+import ./hindsight { Objection }
 import ./mixture { Mixture }
 import ./recording { Recording, gap_on, is_bad }
 import ./report
@@ -71,7 +72,7 @@ fn explained(error: cli.Error) -> cli.Error {
   error
 }
 
-fn read_recording(file: cli.FileOrDash?) -> Recording {
+fn read_recording(file: cli.FileOrDash?, timeouts: [Time]) -> Recording {
   claim if succeeds {
     result.lines == Recording.add_line.calls.size and result.skipped == Log.line.calls.size
   }
@@ -79,7 +80,7 @@ fn read_recording(file: cli.FileOrDash?) -> Recording {
   // A read that fails partway never passes for a shorter recording.
   claim if succeeds { io.Reader.each_line returned _ }
 
-  var recording = Recording()
+  var recording = Recording(timeouts)
   io.reader_or_stdin(file?.path()).each_line(line => {
     // Every line is counted or reported, unless it's blank.
     claim recording.histogram.gaps
@@ -95,6 +96,13 @@ fn read_recording(file: cli.FileOrDash?) -> Recording {
 }
 
 fn Options.range(self) -> Range { Range { shortest: @min_timeout, longest: @max_timeout } }
+
+fn Options.candidates_or_defaults(self) -> List<Time> {
+  if @candidates.is_empty() { choice.default_candidates(@range(), @current) } else { @candidates }
+}
+
+// The current setting is tried on the recorded gaps even if it isn't a candidate.
+fn Options.timeouts_to_tally(self) -> List<Time> { @candidates_or_defaults() + [@current] }
 
 fn warn_of_left_out_candidates(options: Options) {
   claim Log.line.calls.size == options.candidates.count(timeout => not allows(options, timeout))
@@ -194,12 +202,7 @@ fn advise(options: Options, recording: Recording) -> Advice {
     result.choice.best.total <= result.choice.current.total
   }
 
-  candidates = if options.candidates.is_empty() {
-    choice.default_candidates(options.range(), options.current)
-  } else {
-    options.candidates
-  }
-
+  candidates = options.candidates_or_defaults()
   mixture = fitting.fit(recording.histogram.occupied())
   Advice {
     mixture,
@@ -207,10 +210,14 @@ fn advise(options: Options, recording: Recording) -> Advice {
   }
 }
 
+fn cross_check(options: Options, recording: Recording, chosen: Time) -> Objection? {
+  hindsight.objection(options.device(), recording.tally, options.range(), chosen, options.current)
+}
+
 fn main() -> u8 {
   // Each step gets what the one before gave, so the advice that's printed is for the user's own
   // options and recording. Nothing else is printed, apart from the help.
-  claim before read_recording(file) {
+  claim before read_recording(file, _) {
     any cli.read<Options>(_, _, _, _, _) returned options { file == options.file }
   }
 
@@ -221,7 +228,7 @@ fn main() -> u8 {
       and identical(read, recording)
   }
 
-  claim before report.whole(recording, mixture, chosen, range) {
+  claim before report.whole(recording, mixture, chosen, range, _) {
     any advise(options, advised) returned advice {
       identical(advised, recording)
         and identical(advice, Advice { mixture, choice: chosen })
@@ -230,33 +237,41 @@ fn main() -> u8 {
   }
 
   claim before io.write_stdout(printed) {
-    any report.whole(_, _, _, _) returned text { printed == text.bytes }
+    any report.whole(_, _, _, _, _) returned text { printed == text.bytes }
   }
 
   claim never uses Stdout except [io.write_stdout, cli.read, cli.report]
 
   // No step is left out, unless one before it failed or the recording has no gaps.
   claim after cli.read<Options>(_, _, _, _, _) returned _ { read_recording called }
-  claim after read_recording(_) returned recording {
+  claim after read_recording(_, _) returned recording {
     recording.histogram.total == 0 or advise called
   }
 
-  claim after advise(_, _) returned _ { io.write_stdout called }
+  claim after advise(_, _) returned _ { cross_check called }
+  claim after cross_check(_, _, _) returned _ { io.write_stdout called }
 
   // Exit codes 0 and 1 mean that the report was written, and 0 that no line was skipped.
-  claim every read_recording(_) returned recording {
+  claim every read_recording(_, _) returned recording {
     if result <= 1 { (result == 0) == (recording.skipped == 0) }
   }
 
   claim if cli.read<Options> returned _ { (result <= 1) == (io.write_stdout returned _) }
 
   options = cli.read<Options>("sleepfit") catch e { return cli.report(explained(e)) }
-  recording = read_recording(options.file) catch e { return stop(:no_report, "{e}") }
+  recording = read_recording(options.file, options.timeouts_to_tally()) catch e {
+    return stop(:no_report, "{e}")
+  }
+
   if recording.histogram.total == 0 { return stop(:no_report, "there are no gaps to fit") }
 
   warn_of_left_out_candidates(options)
   advice = advise(options, recording) catch e { return stop(:no_report, "{e.message}") }
-  text = report.whole(recording, advice.mixture, advice.choice, options.range())
+  objection = cross_check(options, recording, advice.choice.best.timeout) catch e {
+    return stop(:no_report, "{e.message}")
+  }
+
+  text = report.whole(recording, advice.mixture, advice.choice, options.range(), objection)
   io.write_stdout(text) catch e { return stop(:output_lost, "the report is incomplete: {e}") }
 
   outcome: Outcome = if recording.skipped > 0 { :skipped_lines } else { :complete }

@@ -347,6 +347,15 @@ test "a poor fit gets both warnings, and the longest of the rivals that tie" wit
   })
 }
 
+// The fitted mean is 9.914 ms, so the model's costs stay just within a float's range.
+test "a recorded cost that overflows is refused" with scenarios {
+  with_tool(() => {
+    expect sleepfit("--idle-power 1.79e307", input: "10000\n10000\n").exit_code == 0
+    expect sleepfit("--idle-power 1.8e307", input: "10000\n10000\n")
+      == refusal("the powers or prices are so large that the costs overflow")
+  })
+}
+
 // Times are drawn in steps of 10 ms, so that gaps often fall on a timeout or just beside one.
 type Step = Int where 0 <= it <= 12
 type Offset = Int where -1 <= it <= 1
@@ -437,14 +446,19 @@ test "any device and recording get a report, unless the costs overflow" (
     candidates: [],
   }
 
-  var recording = Recording()
+  var recording = Recording(options.timeouts_to_tally())
   for gap in rest + [first] { _ = recording.add_line("{gap}") }
   advice = advise(options, recording) catch e {
     expect e == Refusal.overflow and amounts.any(amount => amount > 1e290)
     return
   }
 
-  text = report.whole(recording, advice.mixture, advice.choice, options.range())
+  objection = cross_check(options, recording, advice.choice.best.timeout) catch e {
+    expect e == Refusal.overflow and amounts.any(amount => amount > 1e290)
+    return
+  }
+
+  text = report.whole(recording, advice.mixture, advice.choice, options.range(), objection)
   expect text.contains("\nChosen:  {units.exact_time(advice.choice.best.timeout)} ")
   expect not text.contains("NaN") and not text.contains("Infinity")
 }

@@ -1,5 +1,7 @@
 // Reads a recording, which has one idle gap on each line.
 import ./buckets { Gap, Histogram }
+import ./energy { Time }
+import ./tally { Tally }
 
 pub table Problem | message: LogLine {
   negative        | "the gap is negative"
@@ -36,6 +38,7 @@ fn parse_line(line: [u8]) -> Line {
 
 pub type Recording {
   pub readonly histogram: Histogram,
+  pub readonly tally: Tally,
   pub readonly lines: Int = 0,
   pub readonly skipped: Int = 0,
   blank: Int = 0,
@@ -43,7 +46,10 @@ pub type Recording {
   // Every line is accounted for.
   claim @lines == @histogram.total + @skipped + @blank
 
-pub fn Recording.new() -> Recording { Recording { histogram: Histogram() } }
+// The gaps aren't kept, so the timeouts to try on them have to be known first.
+pub fn Recording.new(timeouts: [Time]) -> Recording {
+  Recording { histogram: Histogram(), tally: Tally(timeouts) }
+}
 
 // Returns the reason if the line was skipped, for the caller to report.
 pub fn Recording.add_line(edit self, line: [u8]) -> Problem? {
@@ -61,7 +67,10 @@ pub fn Recording.add_line(edit self, line: [u8]) -> Problem? {
 
   @lines += 1
   match parse_line(line) {
-    :gap(gap) => @histogram.add(gap)
+    :gap(gap) => {
+      @histogram.add(gap)
+      @tally.add(gap)
+    }
     :blank => @blank += 1
     :skipped(problem) => {
       @skipped += 1

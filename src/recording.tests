@@ -14,7 +14,7 @@ expect parse_line(each("NaN", "nan", "inf", "null", "# lost", "\0")) == :skipped
 expect parse_line([0xff, '1']) == :skipped(:unreadable)
 
 test "bad lines leave the good ones as they were" (numbers: List<Int>, junk: List<u8>) {
-  var recording = Recording(), expected = Histogram()
+  var recording = Recording([]), expected = Histogram()
   for number in numbers {
     expect (recording.add_line("{number}") == :negative) == (number < 0)
     expect recording.add_line(concat([junk, "?"])) == :unreadable

@@ -3,6 +3,7 @@ import unicode { Align }
 import ./choice { Choice, Range }
 import ./energy { Cost }
 import ./fitting
+import ./hindsight { Objection }
 import ./mixture { Mixture }
 import ./recording { Recording }
 import ./units
@@ -105,11 +106,30 @@ fn comparison(choice: Choice, range: Range) -> Text {
   "{text}{verdict(choice)}\n"
 }
 
-pub fn whole(recording: Recording, mixture: Mixture, choice: Choice, range: Range) -> Text {
+fn warning(objection: Objection) -> Text {
+  rival = units.exact_time(objection.rival.timeout)
+  saving = units.percent(objection.saving)
+  cost = units.number(objection.rival.per_gap)
+  chosen = units.number(objection.chosen.per_gap)
+  current = units.number(objection.current.per_gap)
+  """
+    Warning: on the recorded gaps themselves, {rival} costs {saving} less than the chosen timeout.
+    There {rival} costs {cost} uJ per gap, the chosen {chosen}, and the current {current}.
+
+    """
+}
+
+pub fn whole(
+  recording: Recording,
+  mixture: Mixture,
+  choice: Choice,
+  range: Range,
+  objection: Objection?,
+) -> Text {
   [
     summary(recording),
     components(mixture) + fit_quality(mixture, recording),
     curve(choice),
-    comparison(choice, range),
+    comparison(choice, range) + (objection.map(warning) else ""),
   ].join("\n")
 }
