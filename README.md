@@ -79,15 +79,21 @@ The proofs cover every run that finishes. That the tool doesn't crash is only te
 - Given some gaps, the choice is refused only if none of your candidates is allowed, or a cost overflows.
 - However short a wake latency is, the latency part of a cost isn't rounded to free. That's for prices from 1e-20 to 1e20, and a chance of sleeping of at least 1e-20. That the total includes it is only tested.
 
+**The check against the recording.** Recorded costs here are exact, and added up gap by gap from your options.
+- The check objects to the choice exactly when a rival would have saved more than 2% on the gaps that were read.
+- It names a rival, so never a timeout outside the allowed range, and no other rival costs less. Of those that tie, it's the longest.
+- It's refused only if the program finds that the recorded cost of a rival or of the current setting overflows. That it finds this just when it's so is only tested.
+
 **The output**
-- Once the options are accepted, the tool tries to write a report unless the recording can't be read or has no gaps, or the choice is refused.
-- Apart from the help, all that's printed to standard output is the report that's made from that choice. That its words and numbers match the choice is only tested.
+- Once the options are accepted, the tool tries to write a report unless the recording can't be read or has no gaps, or the choice or the check is refused.
+- Apart from the help, all that's printed to standard output is the report that's made from that choice and that check. That its words and numbers match them, and that an objection is printed as the warning, is only tested.
 - Once the options are accepted, the exit code is 0 or 1 exactly when the report was written, and it's then 0 exactly when no line was skipped.
 
 ## What's only tested
 - That the fit is a good one. Tests recover known mixtures of one to six components, try the limit at which a component is added, check that no small change improves a fit, compare the search with a descent from the true mixture, and compare the gradient with finite differences. A descent can stop short of the best possible fit.
 - The cost formula. Its parts and its total are compared with a numerical integral, for generated devices and mixtures, and its total with a device that's simulated gap by gap. Where sleeping pays for every component or for none, tests check that rounding never tilts the curve the wrong way.
-- Parsing the options, the round numbers among the default candidates, the printed report and its warning, and a recording of five million gaps. Generated devices and recordings, up to the largest values, each have to end in a report or a refusal.
+- The figures in the warning about the recorded gaps. Generated runs of the whole command are compared with a model that prices every gap.
+- Parsing the options and the reason for refusing a time, the round numbers among the default candidates, the printed report and its warnings, and a recording of five million gaps. Generated devices and recordings, up to the largest values, each have to end in a report or a refusal.
 
 ## What's checked on every run
 - That no step makes a weight negative. One that would is refused, and a shorter one is tried.

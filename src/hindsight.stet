@@ -4,7 +4,7 @@ import big { Integer }
 import ./choice { Range, Refusal }
 import ./energy { Device, Time }
 import ./tally { Tally, Usage }
-import ./tariff { Tariff }
+import ./tariff { Tariff, charge, charge_is_spent, spent }
 
 // A saving of this much or less isn't worth a warning.
 const tolerated_percent = 2
@@ -22,10 +22,50 @@ fn usage_of(usages: [Usage], timeout: Time) -> Usage {
   usages.first_where(usage => usage.timeout == timeout) else panic("the timeout was tallied")
 }
 
+spec fn is_no_worse(cost: RecordedCost, tariff: Tariff, other: Usage) -> Bool {
+  total = charge(tariff.device, other)
+  cost.total.value() < total or (cost.total.value() == total and other.timeout <= cost.timeout)
+}
+
 // The usages come shortest first, so a tie goes to the longest timeout.
 fn best_rival(tariff: Tariff, usages: [Usage], range: Range) -> RecordedCost? {
+  proved require every later in 0..usages.size {
+    every earlier in 0..later { usages[earlier].timeout <= usages[later].timeout }
+  }
+
+  claim if succeeds and result is some(best) {
+    range.allows(best.timeout) and any usage in usages {
+      usage.timeout == best.timeout and best.total.value() == charge(tariff.device, usage)
+    }
+  }
+
+  claim if succeeds and result is some(best) {
+    every usage in usages {
+      if range.allows(usage.timeout) { is_no_worse(best, tariff, usage) }
+    }
+  }
+
+  claim if fails {
+    any usage in usages {
+      range.allows(usage.timeout) and usage.gap_count > 0 and tariff.per_gap(usage) is none
+    }
+  }
+
   var best: RecordedCost? = none
-  for usage in usages {
+  for index, usage in usages {
+    invariant if best is some(leader) {
+      range.allows(leader.timeout) and any done in 0..index {
+        usages[done].timeout == leader.timeout
+          and leader.total.value() == charge(tariff.device, usages[done])
+      }
+    }
+
+    invariant every done in 0..index {
+      if range.allows(usages[done].timeout) {
+        best is some(leader) and is_no_worse(leader, tariff, usages[done])
+      }
+    }
+
     if not range.allows(usage.timeout) { continue }
     rival = priced(tariff, usage)
     if best is some(leader) and leader.total.compare(rival.total) < 0 { continue }
@@ -38,6 +78,13 @@ fn best_rival(tariff: Tariff, usages: [Usage], range: Range) -> RecordedCost? {
 // A rival that would have done better than the choice. `saving` is a fraction of the choice's cost.
 pub data Objection { rival: RecordedCost, saving: F64, chosen: RecordedCost, current: RecordedCost }
 
+pub spec fn overflows(device: Device, tally: Tally, timeout: Time) -> Bool {
+  tariff = Tariff.of(device) else return true
+  any usage in tally.usages() {
+    usage.timeout == timeout and usage.gap_count > 0 and tariff.per_gap(usage) is none
+  }
+}
+
 // The rivals are the tallied timeouts that the device allows.
 pub fn objection(
   device: Device,
@@ -48,8 +95,43 @@ pub fn objection(
 ) -> Objection? {
   require tally.timeouts.has(chosen), tally.timeouts.has(current), range.allows(chosen)
 
+  claim if fails {
+    overflows(device, tally, current) or any timeout in tally.timeouts {
+      range.allows(timeout) and overflows(device, tally, timeout)
+    }
+  }
+
+  // There's an objection exactly when a rival would have saved more than 2%.
+  claim if succeeds {
+    (result is not none) == any timeout in tally.timeouts {
+      range.allows(timeout)
+        and 100 * spent(device, tally.gaps, timeout) < 98 * spent(device, tally.gaps, chosen)
+    }
+  }
+
+  // It names a rival, and no other is cheaper, or longer and just as cheap.
+  claim if succeeds and result is some(found) {
+    tally.timeouts.has(found.rival.timeout) and range.allows(found.rival.timeout)
+  }
+
+  claim if succeeds and result is some(found) {
+    least = spent(device, tally.gaps, found.rival.timeout)
+    every timeout in tally.timeouts {
+      if range.allows(timeout) {
+        total = spent(device, tally.gaps, timeout)
+        least < total or (least == total and timeout <= found.rival.timeout)
+      }
+    }
+  }
+
   tariff = Tariff.of(device) else fail Refusal.overflow
   usages = tally.usages()
+  prove every usage in usages {
+    charge(device, usage) == spent(device, tally.gaps, usage.timeout)
+  } by {
+    charge_is_spent(device, usage, tally.gaps)
+  }
+
   chosen_cost = priced(tariff, usage_of(usages, chosen))
   current_cost = priced(tariff, usage_of(usages, current))
   rival = best_rival(tariff, usages, range) else panic("the choice is a rival itself")

@@ -10,6 +10,7 @@ import ./hindsight { Objection }
 import ./mixture { Mixture }
 import ./recording { Recording, gap_on, is_bad }
 import ./report
+import ./tariff { spent }
 import ./units
 
 // Picks the deep-sleep timeout with the lowest expected energy for a recording of idle gaps.
@@ -77,6 +78,10 @@ fn read_recording(file: cli.FileOrDash?, timeouts: [Time]) -> Recording {
     result.lines == Recording.add_line.calls.size and result.skipped == Log.line.calls.size
   }
 
+  claim if succeeds {
+    every timeout: Time { result.tally.timeouts.has(timeout) == timeouts.has(timeout) }
+  }
+
   // A read that fails partway never passes for a shorter recording.
   claim if succeeds { io.Reader.each_line returned _ }
 
@@ -116,22 +121,24 @@ fn warn_of_left_out_candidates(options: Options) {
   }
 }
 
-// These two read the options for themselves, so that the claims notice one that's passed on
+// These read the options for themselves, so that the claims notice one that's passed on
 // wrongly.
 spec fn allows(options: Options, timeout: Time) -> Bool {
   options.min_timeout <= timeout <= options.max_timeout
 }
 
-spec fn cost_of(options: Options, mixture: Mixture, timeout: Time) -> Cost {
-  device = Device {
+spec fn device_of(options: Options) -> Device {
+  Device {
     idle_power: options.idle_power,
     sleep_power: options.sleep_power,
     transition_energy: options.transition_energy,
     wake_latency: options.wake_latency,
     latency_price: options.latency_price,
   }
+}
 
-  device.expected_cost(mixture, timeout)
+spec fn cost_of(options: Options, mixture: Mixture, timeout: Time) -> Cost {
+  device_of(options).expected_cost(mixture, timeout)
 }
 
 spec fn is_candidate(options: Options, timeout: Time) -> Bool {
@@ -210,7 +217,52 @@ fn advise(options: Options, recording: Recording) -> Advice {
   }
 }
 
+spec fn is_rival(options: Options, timeout: Time) -> Bool {
+  (is_candidate(options, timeout) or timeout == options.current) and allows(options, timeout)
+}
+
+spec fn recorded_cost(options: Options, recording: Recording, timeout: Time) -> Int {
+  spent(device_of(options), recording.histogram.gaps, timeout)
+}
+
 fn cross_check(options: Options, recording: Recording, chosen: Time) -> Objection? {
+  proved require every timeout: Time {
+    recording.tally.timeouts.has(timeout)
+      == (is_candidate(options, timeout) or timeout == options.current)
+  }
+
+  claim if fails {
+    any timeout: Time {
+      (is_rival(options, timeout) or timeout == options.current)
+        and hindsight.overflows(device_of(options), recording.tally, timeout)
+    }
+  }
+
+  // There's an objection exactly when a rival would have saved more than 2% on the user's gaps.
+  claim if succeeds {
+    (result is not none) == any timeout: Time {
+      is_rival(options, timeout)
+        and 100 * recorded_cost(options, recording, timeout)
+          < 98 * recorded_cost(options, recording, chosen)
+    }
+  }
+
+  // It names a rival, and no other is cheaper, or longer and just as cheap.
+  claim if succeeds and result is some(objection) {
+    least = recorded_cost(options, recording, objection.rival.timeout)
+    is_rival(options, objection.rival.timeout) and every timeout: Time {
+      if is_rival(options, timeout) {
+        total = recorded_cost(options, recording, timeout)
+        least < total or (least == total and timeout <= objection.rival.timeout)
+      }
+    }
+  }
+
+  // The user is never pointed to a timeout that their device can't use.
+  claim if succeeds and result is some(objection) {
+    options.min_timeout <= objection.rival.timeout <= options.max_timeout
+  }
+
   hindsight.objection(options.device(), recording.tally, options.range(), chosen, options.current)
 }
 
@@ -234,6 +286,18 @@ fn main() -> u8 {
         and identical(advice, Advice { mixture, choice: chosen })
         and range == options.range()
     }
+  }
+
+  claim before cross_check(options, recording, chosen) {
+    any advise(given, advised) returned advice {
+      identical(given, options)
+        and identical(advised, recording)
+        and chosen == advice.choice.best.timeout
+    }
+  }
+
+  claim before report.whole(_, _, _, _, objection) {
+    last cross_check returned found and identical(found, objection)
   }
 
   claim before io.write_stdout(printed) {

@@ -46,14 +46,20 @@ pub type Recording {
   // Every line is accounted for.
   claim @lines == @histogram.total + @skipped + @blank
 
+  // The buckets and the tally are given the same gaps.
+  claim @tally.gaps == @histogram.gaps
+
 // The gaps aren't kept, so the timeouts to try on them have to be known first.
 pub fn Recording.new(timeouts: [Time]) -> Recording {
+  claim every timeout: Time { result.tally.timeouts.has(timeout) == timeouts.has(timeout) }
+
   Recording { histogram: Histogram(), tally: Tally(timeouts) }
 }
 
 // Returns the reason if the line was skipped, for the caller to report.
 pub fn Recording.add_line(edit self, line: [u8]) -> Problem? {
   claim @lines == old @lines + 1
+  claim @tally.timeouts == old @tally.timeouts
 
   // The gap that's added is the one on the line, and any other line leaves the buckets alone.
   claim if gap_on(line) is some(gap) {
