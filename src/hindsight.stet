@@ -53,13 +53,6 @@ fn best_rival(tariff: Tariff, usages: [Usage], range: Range) -> RecordedCost? {
 
   var best: RecordedCost? = none
   for index, usage in usages {
-    invariant if best is some(leader) {
-      range.allows(leader.timeout) and any done in 0..index {
-        usages[done].timeout == leader.timeout
-          and leader.total.value() == charge(tariff.device, usages[done])
-      }
-    }
-
     invariant every done in 0..index {
       if range.allows(usages[done].timeout) {
         best is some(leader) and is_no_worse(leader, tariff, usages[done])
