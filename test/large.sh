@@ -1,5 +1,5 @@
 #!/bin/sh
-# Runs the built program, $PROGRAM, on a long recording and on the widest one.
+# Runs the built program, $PROGRAM, on long recordings and on the widest one.
 set -eu
 
 sleepfit() {
@@ -22,9 +22,21 @@ expect_line '0\.9000 *4\.500ms'
 expect_line '0\.1000 *250\.0ms'
 expect_line '^Chosen:  20ms '
 
+# Five million gaps, of which a timer causes 7%. From 60 ms up, only the two long kinds sleep.
+awk 'BEGIN {
+  for (round = 0; round < 5000; round++) {
+    for (i = 0.5; i < 928; i++) printf "%d\n", -500 * log(i / 928)
+    for (i = 0; i < 70; i++) print 50000
+    print 400000; print 1600000
+  }
+}' | sleepfit --min-timeout 20ms --max-timeout 100ms --current 100ms > out
+expect_line '^Read 5,000,000 gaps'
+expect_line '^Warning: on the recorded gaps themselves, 60ms costs 22\.75% less'
+expect_line '^There 60ms costs 44\.82 uJ per gap, the chosen 58\.02, and the current 45\.62\.$'
+
 # A gap in every bucket, against a range of 30,000 years. Six components can't follow that.
 awk 'BEGIN { for (gap = 0.49; gap < 9.22e18; gap *= 1.001) printf "%.0f\n", gap }' \
   | sleepfit --min-timeout 0s --max-timeout 262800000h > out
 expect_line '^Read [0-9,]* gaps into [0-9]* buckets\.$'
-expect_line '^Warning: '
+expect_line '^Warning: .* poor fit'
 expect_line '^Chosen:  '
