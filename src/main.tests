@@ -448,12 +448,10 @@ test "any device and recording get a report, unless the costs overflow" (
 
   var recording = Recording(options.timeouts_to_tally())
   for gap in rest + [first] { _ = recording.add_line("{gap}") }
-  advice = advise(options, recording) catch e {
-    expect e == Refusal.overflow and amounts.any(amount => amount > 1e290)
-    return
-  }
-
-  objection = cross_check(options, recording, advice.choice.best.timeout) catch e {
+  (advice, objection) = {
+    advised = advise(options, recording)
+    (advised, cross_check(options, recording, advised.choice.best.timeout))
+  } catch e {
     expect e == Refusal.overflow and amounts.any(amount => amount > 1e290)
     return
   }
