@@ -8,12 +8,15 @@ None.
 2. A negative or unreadable gap is reported and skipped. It never reaches a bucket, and never hides a good one.
 3. The mixture's weights are nonnegative and sum to one, after every step of the descent.
 4. The chosen timeout is one of the candidates, and the device allows it.
-5. No other allowed candidate has a lower expected cost under the fitted model.
-6. Unless I list the candidates myself, I'm never told to leave an allowed setting for one that costs more under the fitted model.
-7. The report warns exactly when a rival would have saved more than 2% of the chosen timeout's recorded cost, and it names the best one. The rivals are the allowed candidates, and the current setting if it's allowed.
+5. No other allowed candidate has a lower expected cost under the fitted model. For a fleet, which is two or more recordings, that's the fleet's cost under the fitted models.
+6. Unless I list the candidates myself, I'm never told to leave an allowed setting for one that costs my device or my fleet more under the fitted models.
+7. The report warns exactly when a rival would have saved more than 2% of the chosen timeout's recorded cost, and it names the best one. The rivals are the allowed candidates, and the current setting if it's allowed. A fleet is checked once, by the fleet's recorded cost.
 8. That warning never names, as the cheaper timeout, one that the device doesn't allow.
 9. The check against the recording never changes the chosen timeout, or another line of the report.
 10. Memory doesn't grow with the number of gaps.
+11. Each recording of a fleet is fitted as if it were the only one.
+12. The order in which I name the recordings, with their devices, changes no figure, choice or warning.
+13. One recording gets the same report and messages, however many devices it stands for.
 
 ## Other rules
 - The user gives the time that waking takes, as `--wake-latency`.
@@ -25,7 +28,7 @@ None.
 - In the fit, a recorded gap of n microseconds stands for a time from n up to n + 1, so a gap of 0 is valid. In a recorded cost it's just n.
 - Gaps below 32 microseconds have a bucket each. Above that, a bucket is a sixteenth as wide as its start.
 - A component is added only if it raises the log-likelihood by more than the log of the number of gaps, and by more than 2. Each descent stops when it settles, or after 5,000 steps.
-- If an option other than `--candidate` is repeated, its last value counts.
+- If an option other than `--candidate` or `--devices` is repeated, its last value counts.
 - A time that doesn't come to whole microseconds is refused with exit code 2, and the message names the option and gives that reason. A negative time is told that it has to be a length of time.
 - The same gaps give the same report, in any order.
 - If expected costs tie, the longer timeout is chosen, since it delays fewer requests. Costs that agree to about sixteen digits count as a tie.
@@ -34,3 +37,8 @@ None.
 - Recorded costs are compared exactly, taking each amount as the decimal that the user wrote (to a float's 15 or more digits). So a saving of just 2% gets no warning, and one a hair above it is printed as 2.00%.
 - There's no report if the recorded cost of a rival or of the current setting overflows, even if there would have been no warning. The cost is a mean, so a sum that's too large for a float doesn't count.
 - A fit is poor if its chance of sleeping is off the recording's by more than 5 percentage points at some bucket's end, and by more than chance explains. The warning doesn't change the exit code.
+- A bad `--devices` is refused even with one recording. If no recording is named, standard input counts as one.
+- A fleet's recordings are read in the order given. The first that can't be used ends the run, and the rest aren't read.
+- A file that's named twice counts as two recordings.
+- A fleet has no report if a recording's expected cost overflows, per gap or per second, for an allowed candidate or the current setting. Of the recorded costs, only the fleet's count.
+- A control character in a recording's name is shown as U+FFFD in the report, and escaped in a message, so that it can't break a line.
