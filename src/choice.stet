@@ -128,9 +128,19 @@ pub fn choose(
     identical(result.current, device.expected_cost(mixture, current))
   }
 
+  choose_by(range, candidates, current, timeout => device.expected_cost(mixture, timeout))
+}
+
+// The rule for choosing, however a timeout is priced.
+pub fn choose_by(
+  range: Range,
+  candidates: [Time],
+  current: Time,
+  price: fn(Time) -> Cost,
+) -> Choice {
   timeouts = allowed_in_order(range, candidates)
-  curve = timeouts.map(timeout => device.expected_cost(mixture, timeout))
-  current_cost = device.expected_cost(mixture, current)
+  curve = timeouts.map(price)
+  current_cost = price(current)
   best = curve[last_cheapest(curve) else fail Refusal.none_allowed]
   if not (curve.all(cost => cost.total.is_finite()) and current_cost.total.is_finite()) {
     fail Refusal.overflow

@@ -59,6 +59,8 @@ pub fn Mixture.components(self) -> List<Component> {
   found.sorted_by(component => component.mean)
 }
 
+pub fn Mixture.mean_gap(self) -> F64 { @components().sum(part => part.weight * part.mean) }
+
 // The chance that a gap outlasts `time`.
 pub fn Mixture.chance_beyond(self, time: F64) -> F64 {
   // The weights may add up to a hair under or over one, and a certainty has to be exactly one.
