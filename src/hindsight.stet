@@ -3,64 +3,68 @@
 import big { Integer }
 import ./choice { Range, Refusal }
 import ./energy { Device, Time }
-import ./tally { Tally, Usage }
+import ./tally { Tally }
 import ./tariff { Tariff, charge, charge_is_spent, spent }
 
 // A saving of this much or less isn't worth a warning.
 const tolerated_percent = 2
 
 // What a timeout would have cost on the recorded gaps. `total` is exact, so comparisons go by that,
-// and `per_gap` is its mean in microjoules.
-pub data RecordedCost { timeout: Time, total: Integer, per_gap: F64 }
+// and `mean` is the figure for the report, in microjoules.
+pub data RecordedCost { timeout: Time, total: Integer, mean: F64 }
 
-fn priced(tariff: Tariff, usage: Usage) -> RecordedCost {
-  per_gap = tariff.per_gap(usage) else fail Refusal.overflow
-  RecordedCost { timeout: usage.timeout, total: tariff.total(usage), per_gap }
+// The same, before it's known to be needed. `mean` is none if it overflows.
+data Bill { timeout: Time, total: Integer, mean: F64? }
+
+fn priced(bill: Bill) -> RecordedCost {
+  RecordedCost {
+    timeout: bill.timeout,
+    total: bill.total,
+    mean: bill.mean else fail Refusal.overflow,
+  }
 }
 
-fn usage_of(usages: [Usage], timeout: Time) -> Usage {
-  usages.first_where(usage => usage.timeout == timeout) else panic("the timeout was tallied")
+fn bill_for(bills: [Bill], timeout: Time) -> read Bill {
+  bills.first_where(bill => bill.timeout == timeout) else panic("the timeout was tallied")
 }
 
-spec fn is_no_worse(cost: RecordedCost, tariff: Tariff, other: Usage) -> Bool {
-  total = charge(tariff.device, other)
+spec fn is_no_worse(cost: RecordedCost, other: Bill) -> Bool {
+  total = other.total.value()
   cost.total.value() < total or (cost.total.value() == total and other.timeout <= cost.timeout)
 }
 
-// The usages come shortest first, so a tie goes to the longest timeout.
-fn best_rival(tariff: Tariff, usages: [Usage], range: Range) -> RecordedCost? {
-  proved require every later in 0..usages.size {
-    every earlier in 0..later { usages[earlier].timeout <= usages[later].timeout }
+// The bills come shortest timeout first, so a tie goes to the longest.
+fn best_rival(bills: [Bill], range: Range) -> RecordedCost? {
+  proved require every later in 0..bills.size {
+    every earlier in 0..later { bills[earlier].timeout <= bills[later].timeout }
   }
 
   claim if succeeds and result is some(best) {
-    range.allows(best.timeout) and any usage in usages {
-      usage.timeout == best.timeout and best.total.value() == charge(tariff.device, usage)
+    range.allows(best.timeout) and any bill in bills {
+      bill.timeout == best.timeout and best.total.value() == bill.total.value()
     }
   }
 
   claim if succeeds and result is some(best) {
-    every usage in usages {
-      if range.allows(usage.timeout) { is_no_worse(best, tariff, usage) }
+    every bill in bills {
+      if range.allows(bill.timeout) { is_no_worse(best, bill) }
     }
   }
 
   claim if fails {
-    any usage in usages {
-      range.allows(usage.timeout) and usage.gap_count > 0 and tariff.per_gap(usage) is none
-    }
+    any bill in bills { range.allows(bill.timeout) and bill.mean is none }
   }
 
   var best: RecordedCost? = none
-  for index, usage in usages {
+  for index, bill in bills {
     invariant every done in 0..index {
-      if range.allows(usages[done].timeout) {
-        best is some(leader) and is_no_worse(leader, tariff, usages[done])
+      if range.allows(bills[done].timeout) {
+        best is some(leader) and is_no_worse(leader, bills[done])
       }
     }
 
-    if not range.allows(usage.timeout) { continue }
-    rival = priced(tariff, usage)
+    if not range.allows(bill.timeout) { continue }
+    rival = priced(bill)
     if best is some(leader) and leader.total.compare(rival.total) < 0 { continue }
     best = rival
   }
@@ -70,6 +74,21 @@ fn best_rival(tariff: Tariff, usages: [Usage], range: Range) -> RecordedCost? {
 
 // A rival that would have done better than the choice. `saving` is a fraction of the choice's cost.
 pub data Objection { rival: RecordedCost, saving: F64, chosen: RecordedCost, current: RecordedCost }
+
+fn judge(bills: [Bill], range: Range, chosen: Time, current: Time) -> Objection? {
+  proved require every later in 0..bills.size {
+    every earlier in 0..later { bills[earlier].timeout <= bills[later].timeout }
+  }
+
+  chosen_cost = priced(bill_for(bills, chosen))
+  current_cost = priced(bill_for(bills, current))
+  rival = best_rival(bills, range) else panic("the choice is a rival itself")
+
+  saved = chosen_cost.total.sub(rival.total)
+  if saved.mul_int(100).compare(chosen_cost.total.mul_int(tolerated_percent)) <= 0 { return none }
+  saving = saved.divide_to_float(chosen_cost.total) else panic("it's a share of a positive cost")
+  Objection { rival, saving, chosen: chosen_cost, current: current_cost }
+}
 
 pub spec fn overflows(device: Device, tally: Tally, timeout: Time) -> Bool {
   tariff = Tariff.of(device) else return true
@@ -125,12 +144,11 @@ pub fn objection(
     charge_is_spent(device, usage, tally.gaps)
   }
 
-  chosen_cost = priced(tariff, usage_of(usages, chosen))
-  current_cost = priced(tariff, usage_of(usages, current))
-  rival = best_rival(tariff, usages, range) else panic("the choice is a rival itself")
+  bills = usages.map(usage => Bill {
+    timeout: usage.timeout,
+    total: tariff.total(usage),
+    mean: tariff.per_gap(usage),
+  })
 
-  saved = chosen_cost.total.sub(rival.total)
-  if saved.mul_int(100).compare(chosen_cost.total.mul_int(tolerated_percent)) <= 0 { return none }
-  saving = saved.divide_to_float(chosen_cost.total) else panic("it's a share of a positive cost")
-  Objection { rival, saving, chosen: chosen_cost, current: current_cost }
+  judge(bills, range, chosen, current)
 }

@@ -109,9 +109,9 @@ fn comparison(choice: Choice, range: Range) -> Text {
 fn warning(objection: Objection) -> Text {
   rival = units.exact_time(objection.rival.timeout)
   saving = units.percent(objection.saving)
-  cost = units.number(objection.rival.per_gap)
-  chosen = units.number(objection.chosen.per_gap)
-  current = units.number(objection.current.per_gap)
+  cost = units.number(objection.rival.mean)
+  chosen = units.number(objection.chosen.mean)
+  current = units.number(objection.current.mean)
   """
     Warning: on the recorded gaps themselves, {rival} costs {saving} less than the chosen timeout.
     There {rival} costs {cost} uJ per gap, the chosen {chosen}, and the current {current}.
