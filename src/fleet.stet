@@ -4,8 +4,13 @@ import math
 import ./choice { Choice, Range, Refusal }
 import ./energy { Cost, Device, Time }
 import ./mixture { Mixture }
+import ./recording { Recording }
 
 pub type Devices = Int where 1 <= it <= 1_000_000_000, "has to be from 1 to 1,000,000,000"
+
+// One of the fleet's recordings, and how many devices it stands for.
+pub data Member { name: Text, devices: Devices, recording: Recording }
+  where recording.tally.micros() > 0
 
 // Some devices, and the mixture that describes their gaps.
 pub data Model { devices: Devices, mixture: Mixture }

@@ -3,6 +3,7 @@
 import big { Integer }
 import ./choice { Range, Refusal }
 import ./energy { Device, Time }
+import ./fleet { Member }
 import ./tally { Tally }
 import ./tariff { Tariff, charge, charge_is_spent, spent }
 
@@ -10,7 +11,7 @@ import ./tariff { Tariff, charge, charge_is_spent, spent }
 const tolerated_percent = 2
 
 // What a timeout would have cost on the recorded gaps. `total` is exact, so comparisons go by that,
-// and `mean` is the figure for the report, in microjoules.
+// and `mean` is the figure for the report, in microjoules for a gap, or for a fleet's second.
 pub data RecordedCost { timeout: Time, total: Integer, mean: F64 }
 
 // The same, before it's known to be needed. `mean` is none if it overflows.
@@ -151,4 +152,54 @@ pub fn objection(
   })
 
   judge(bills, range, chosen, current)
+}
+
+// A time that each recording's length goes into evenly.
+fn common_micros(members: [Member]) -> Integer {
+  var product = Integer.from_int(1)
+  for member in members {
+    product = product.mul(Integer.from_i128(member.recording.tally.micros()))
+  }
+
+  product
+}
+
+// Each device repeats its recording until they have all run for the same time. The totals are then
+// in proportion to the fleet's costs per second, and are still whole numbers.
+fn fleet_bills(tariff: Tariff, members: [Member], timeouts: [Time]) -> List<Bill> {
+  micros = common_micros(members)
+  var totals = List.filled(timeouts.size, Integer.from_int(0))
+  for member in members {
+    tally = member.recording.tally
+    repeats =
+      micros.div_rem_floor(Integer.from_i128(tally.micros())) else panic("it covers some time")
+    weight = repeats.quotient.mul_int(member.devices)
+    for index, usage in tally.usages() {
+      totals[index] = totals[index].add(weight.mul(tariff.total(usage)))
+    }
+  }
+
+  device_micros = micros.mul_int(members.sum(member => member.devices))
+  List.filled_by(timeouts.size, index => Bill {
+    timeout: timeouts[index],
+    total: totals[index],
+    mean: tariff.per_second(totals[index], device_micros),
+  })
+}
+
+// The same check, made once for a whole fleet.
+pub fn fleet_objection(
+  device: Device,
+  members: [Member],
+  range: Range,
+  chosen: Time,
+  current: Time,
+) -> Objection? {
+  require not members.is_empty()
+  require members.all(
+    member => member.recording.tally.timeouts == members[0].recording.tally.timeouts
+  )
+
+  tariff = Tariff.of(device) else fail Refusal.overflow
+  judge(fleet_bills(tariff, members, members[0].recording.tally.timeouts), range, chosen, current)
 }

@@ -2,7 +2,9 @@
 import random
 import ./buckets { Bucket, Gap, Histogram }
 import ./energy { Device, Time }
+import ./fleet { Devices, Member }
 import ./mixture { Mixture, Parameters }
+import ./recording { Recording }
 import ./tally { Tally }
 
 // A wake-up costs 500 microjoules in all, which 50 ms of sleep pays back.
@@ -35,6 +37,12 @@ pub fn tally_of(timeouts: [Time], gaps: [Gap]) -> Tally {
   var tally = Tally(timeouts)
   for gap in gaps { tally.add(gap) }
   tally
+}
+
+pub fn member_of(devices: Devices, timeouts: [Time], gaps: [Gap]) -> Member {
+  var recording = Recording(timeouts)
+  for gap in gaps { _ = recording.add_line("{gap}") }
+  Member { name: "gaps", devices, recording }
 }
 
 // Draws gaps from a mixture, and rounds them down as a timer would.

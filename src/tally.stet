@@ -40,6 +40,13 @@ pub fn Tally.add(edit self, gap: Gap) {
   @gaps = proof_only(@gaps + [gap])
 }
 
+// The time that the gaps cover.
+pub fn Tally.micros(self) -> i128 {
+  claim result == @gaps.sum()
+
+  @bands.sum(band => band.micros)
+}
+
 // What a device with this timeout would have done over all the gaps.
 pub data Usage { timeout: Time, gap_count: Int, sleeps: Int, idle_micros: i128, sleep_micros: i128 }
 
@@ -68,7 +75,7 @@ pub fn Tally.usages(self) -> List<Usage> {
   }
 
   gap_count = @bands.sum(band => band.count)
-  all_micros = @bands.sum(band => band.micros)
+  all_micros = @micros()
   var found = List<Usage>(), shorter_count = 0, shorter_micros: i128 = 0
   for index, timeout in @timeouts {
     invariant shorter_count == @bands[..index].sum(band => band.count)

@@ -62,6 +62,13 @@ pub fn Tariff.per_gap(self, usage: Usage) -> F64? {
   @total(usage).divide_to_float(@microjoule.mul_int(usage.gap_count))
 }
 
+// The microjoules in each second, if a total is spent over this time, or none if that overflows.
+pub fn Tariff.per_second(self, total: Integer, micros: Integer) -> F64? {
+  require micros.sign() > 0
+
+  total.mul_int(1_000_000).divide_to_float(@microjoule.mul(micros))
+}
+
 // An amount in units of 10^-places.
 spec fn exact(amount: Amount) -> Int {
   (digits, exponent) = amount.decimal_digits() else return 0
