@@ -3,6 +3,7 @@
 import math
 import ./choice { Choice, Range, Refusal }
 import ./energy { Cost, Device, Time }
+import ./fitting
 import ./mixture { Mixture }
 import ./recording { Recording }
 
@@ -50,11 +51,11 @@ pub fn expected_cost(device: Device, models: [Model], timeout: Time) -> Cost {
 }
 
 // A part is rounded by itself, so it can overflow when the total just fits.
-pub fn has_finite_parts(cost: Cost) -> Bool {
+fn has_finite_parts(cost: Cost) -> Bool {
   [cost.idle, cost.sleep, cost.transition, cost.latency].all(part => part.is_finite())
 }
 
-pub fn choose(
+fn choose(
   device: Device,
   models: [Model],
   range: Range,
@@ -65,4 +66,37 @@ pub fn choose(
     choice.choose_by(range, candidates, current, timeout => expected_cost(device, models, timeout))
   if not found.curve.all(has_finite_parts) { fail Refusal.overflow }
   found
+}
+
+// What the choice means for one recording's devices, per second. `own` is for the timeout that the
+// recording would get alone.
+pub data Stake { mixture: Mixture, chosen: Cost, current: Cost, own: Cost }
+
+// The stakes are in the order of the members.
+pub data FleetAdvice { choice: Choice, stakes: List<Stake> }
+
+fn Member.model(self) -> Model {
+  Model { devices: @devices, mixture: fitting.fit(@recording.histogram.occupied()) }
+}
+
+pub fn advise(
+  device: Device,
+  members: [Member],
+  range: Range,
+  candidates: [Time],
+  current: Time,
+) -> FleetAdvice {
+  models = members.map(member => member.model())
+  found = choose(device, models, range, candidates, current)
+  stakes = models.map(model => {
+    alone = choice.choose(device, model.mixture, range, candidates, current)
+    Stake {
+      mixture: model.mixture,
+      chosen: cost_per_second(device, model.mixture, found.best.timeout),
+      current: cost_per_second(device, model.mixture, current),
+      own: cost_per_second(device, model.mixture, alone.best.timeout),
+    }
+  })
+
+  FleetAdvice { choice: found, stakes }
 }

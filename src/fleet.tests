@@ -1,6 +1,6 @@
 import random
 import ./choice { default_candidates }
-import ./samples { is_within, mixture_of, sensor }
+import ./samples { is_within, member_of, mixture_of, sensor }
 
 const wide = Range { shortest: 1ms, longest: 10s }
 
@@ -94,5 +94,16 @@ test "at the very edge of a float's range, every figure is finite or the choice 
     }
 
     expect found.best.total.is_finite() and found.best.idle.is_finite()
+  }
+}
+
+type Recordings = List<(Devices, u32, u16)> where 2 <= it.size <= 3
+
+test "no recording does better under the fleet's timeout than under its own" (drawn: Recordings) {
+  members = drawn.map(((devices, long, short)) => member_of(devices, [], [Int(long) + 1, short]))
+  advice = advise(sensor, members, wide, default_candidates(wide, 1s), 1s)
+  for stake in advice.stakes {
+    expect stake.chosen.timeout == advice.choice.best.timeout and stake.current.timeout == 1s
+    expect stake.own.total <= stake.chosen.total and stake.own.total <= stake.current.total
   }
 }

@@ -1,15 +1,28 @@
 // Words the results.
+import printf
 import unicode { Align }
 import ./choice { Choice, Range }
 import ./energy { Cost }
 import ./fitting
+import ./fleet { FleetAdvice, Member, Stake }
 import ./hindsight { Objection }
 import ./mixture { Mixture }
 import ./recording { Recording }
 import ./units
 
+// One recording is priced for each gap, and a fleet for each second.
+table Basis  | unit: Str       | curve_title: Str               | shows_sleeps: Bool {
+  per_gap    | "uJ per gap"    | "Expected cost per gap, in uJ" | true
+  per_second | "uJ per second" | "Expected cost for the fleet, in uJ per second for each device" | false
+}
+
 fn indented_table(rows: [List<Text>], alignments: [Align]) -> Text {
   unicode.format_table(rows, alignments).lines().map(line => "  {line.trim_end()}\n").join("")
+}
+
+// Every column is aligned right but the last.
+fn figures_and_label(rows: [List<Text>]) -> Text {
+  indented_table(rows, List.filled(rows[0].size - 1, Align.right) + [Align.left])
 }
 
 fn counted(count: Int, one: Str, many: Str) -> Text {
@@ -45,6 +58,10 @@ fn fit_quality(mixture: Mixture, recording: Recording) -> Text {
   "{text}Warning: that's a poor fit, so the costs may mislead. Are the gaps periodic?\n"
 }
 
+fn recording_and_fit(recording: Recording, mixture: Mixture) -> Text {
+  "{summary(recording)}\n{components(mixture)}{fit_quality(mixture, recording)}"
+}
+
 fn marker(choice: Choice, cost: Cost) -> Str {
   match (cost.timeout == choice.best.timeout, cost.timeout == choice.current.timeout) {
     (true, true) => "<- chosen, current"
@@ -54,7 +71,7 @@ fn marker(choice: Choice, cost: Cost) -> Str {
   }
 }
 
-fn curve(choice: Choice) -> Text {
+fn curve(choice: Choice, basis: Basis) -> Text {
   var rows: List<List<Text>> = [
     ["timeout", "sleeps", "idle", "sleep", "transition", "latency", "total", ""],
   ]
@@ -72,24 +89,47 @@ fn curve(choice: Choice) -> Text {
     ])
   }
 
-  alignments = List.filled(7, Align.right) + [Align.left]
-  "Expected cost per gap, in uJ\n{indented_table(rows, alignments)}"
+  if not basis.shows_sleeps {
+    for edit row in rows { _ = row.remove(1) }
+  }
+
+  "{basis.curve_title}\n{figures_and_label(rows)}"
 }
 
-fn describe(cost: Cost) -> Text {
-  timeout = units.exact_time(cost.timeout)
-  total = units.number(cost.total)
-  "{timeout} costs {total} uJ per gap, and sleeps in {units.percent(cost.sleep_chance)} of gaps."
+fn stakes(members: [Member], found: [Stake]) -> Text {
+  var rows: List<List<Text>> = [
+    ["devices", "sleeps", "chosen", "current", "own timeout", "own cost", "recording"],
+  ]
+
+  for index, stake in found {
+    rows.push([
+      members[index].devices.with_commas(),
+      units.percent(stake.chosen.sleep_chance),
+      units.number(stake.chosen.total),
+      units.number(stake.current.total),
+      units.exact_time(stake.own.timeout),
+      units.number(stake.own.total),
+      members[index].name,
+    ])
+  }
+
+  "Expected cost for each recording, in uJ per second\n{figures_and_label(rows)}"
 }
 
-fn verdict(choice: Choice) -> Text {
+fn describe(cost: Cost, basis: Basis) -> Text {
+  text = "{units.exact_time(cost.timeout)} costs {units.number(cost.total)} {basis.unit}"
+  if not basis.shows_sleeps { return "{text}." }
+  "{text}, and sleeps in {units.percent(cost.sleep_chance)} of gaps."
+}
+
+fn verdict(choice: Choice, basis: Basis) -> Text {
   if choice.best.timeout == choice.current.timeout { return "Keep the current timeout." }
 
   change = "Changing to {units.exact_time(choice.best.timeout)}"
   saving = choice.current.total - choice.best.total
   if saving == 0.0 { return "{change} makes no difference to the cost." }
 
-  amount = "{units.number(saving.abs())} uJ per gap"
+  amount = "{units.number(saving.abs())} {basis.unit}"
   if saving < 0.0 {
     return "{change} adds {amount}. No allowed candidate is as cheap as the current timeout."
   }
@@ -97,16 +137,16 @@ fn verdict(choice: Choice) -> Text {
   "{change} saves {amount} ({units.percent(saving / choice.current.total)})."
 }
 
-fn comparison(choice: Choice, range: Range) -> Text {
-  var text = "Chosen:  {describe(choice.best)}\nCurrent: {describe(choice.current)}\n"
+fn comparison(choice: Choice, range: Range, basis: Basis) -> Text {
+  var text = "Chosen:  {describe(choice.best, basis)}\nCurrent: {describe(choice.current, basis)}\n"
   if not range.allows(choice.current.timeout) {
     text += "The current timeout is outside the allowed range.\n"
   }
 
-  "{text}{verdict(choice)}\n"
+  "{text}{verdict(choice, basis)}\n"
 }
 
-fn warning(objection: Objection) -> Text {
+fn warning(objection: Objection, basis: Basis) -> Text {
   rival = units.exact_time(objection.rival.timeout)
   saving = units.percent(objection.saving)
   cost = units.number(objection.rival.mean)
@@ -114,9 +154,13 @@ fn warning(objection: Objection) -> Text {
   current = units.number(objection.current.mean)
   """
     Warning: on the recorded gaps themselves, {rival} costs {saving} less than the chosen timeout.
-    There {rival} costs {cost} uJ per gap, the chosen {chosen}, and the current {current}.
+    There {rival} costs {cost} {basis.unit}, the chosen {chosen}, and the current {current}.
 
     """
+}
+
+fn closing(choice: Choice, range: Range, objection: Objection?, basis: Basis) -> Text {
+  comparison(choice, range, basis) + (objection.map(found => warning(found, basis)) else "")
 }
 
 pub fn whole(
@@ -127,9 +171,28 @@ pub fn whole(
   objection: Objection?,
 ) -> Text {
   [
-    summary(recording),
-    components(mixture) + fit_quality(mixture, recording),
-    curve(choice),
-    comparison(choice, range) + (objection.map(warning) else ""),
+    recording_and_fit(recording, mixture),
+    curve(choice, :per_gap),
+    closing(choice, range, objection, :per_gap),
   ].join("\n")
+}
+
+pub fn for_fleet(
+  members: [Member],
+  advice: FleetAdvice,
+  range: Range,
+  objection: Objection?,
+) -> Text {
+  require advice.stakes.size == members.size
+
+  var sections = List<Text>()
+  for index, member in members {
+    fit = recording_and_fit(member.recording, advice.stakes[index].mixture)
+    sections.push("Recording {printf.replace_control_chars(member.name)}\n{fit}")
+  }
+
+  sections.push(curve(advice.choice, :per_second))
+  sections.push(stakes(members, advice.stakes))
+  sections.push(closing(advice.choice, range, objection, :per_second))
+  sections.join("\n")
 }

@@ -1,6 +1,7 @@
 import ./choice { choose, default_candidates }
 import ./energy { Device }
-import ./samples { mixture_of, sensor }
+import ./fleet
+import ./samples { member_of, mixture_of, sensor }
 
 // The cells of each row of the table that has this title, without its heading.
 fn rows_under(title: Str, report: Str) -> List<List<Text>> {
@@ -75,4 +76,44 @@ test "the report prints the choice that was made, and every cost on the curve" (
   expect report.contains(" adds ") == (choice.best.total > choice.current.total)
   expect report.contains("Changing to {units.exact_time(choice.best.timeout)} ")
     == (choice.best.timeout != current)
+}
+
+const wide = Range { shortest: 0s, longest: 1s }
+
+fn advice_for(members: [Member]) -> FleetAdvice {
+  fleet.advise(sensor, members, wide, [1ms, 10ms, 100ms], 5ms)
+}
+
+test "a fleet's tables have each cost on the curve, and a row for each recording" {
+  members = [
+    Member { ..member_of(3000, [], [4000, 10_000, 26_000]), name: "busy" },
+    Member { ..member_of(1, [], [2_000_000]), name: "quiet" },
+  ]
+
+  advice = advice_for(members)
+  report = for_fleet(members, advice, wide, none)
+  rows = rows_under("Expected cost for the fleet, in uJ per second for each device", report)
+  expect rows.map(row => row[0]) == ["1ms", "10ms", "100ms"]
+  for index, cost in advice.choice.curve {
+    energies = [cost.idle, cost.sleep, cost.transition, cost.latency, cost.total]
+    expect rows[index][1..6] == energies.map(units.number)
+  }
+
+  recordings = rows_under("Expected cost for each recording, in uJ per second", report)
+  expect recordings.map(row => "{row[0]} {row[4]} {row[6]}") == ["3,000 100ms busy", "1 1ms quiet"]
+  for index, stake in advice.stakes {
+    row = recordings[index]
+    expect row[1] == units.percent(stake.chosen.sleep_chance)
+    expect row[2..4] == [stake.chosen.total, stake.current.total].map(units.number)
+    expect row[5] == units.number(stake.own.total)
+  }
+
+  expect report.contains("\nChosen:  100ms costs ") and not report.contains("per gap")
+}
+
+test "a name can't add a line to the report" {
+  member = Member { ..member_of(1, [], [20]), name: "a\nKeep the current timeout." }
+  report = for_fleet([member, member], advice_for([member, member]), wide, none)
+  expect report.starts_with("Recording a\u{fffd}Keep the current timeout.\n")
+  expect not report.contains("\nKeep")
 }
