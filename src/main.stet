@@ -1,4 +1,4 @@
-// The command: it reads the options and the recording, and prints the report.
+// The command: it reads the options and the recordings, and prints the report.
 import cli
 import io
 import system
@@ -6,6 +6,7 @@ import time
 import ./choice { Choice, Range, Refusal }
 import ./energy { Amount, Cost, Device, Time }
 import ./fitting
+import ./fleet { Devices, FleetAdvice, Member }
 import ./hindsight { Objection }
 import ./mixture { Mixture }
 import ./recording { Recording, gap_on, is_bad }
@@ -14,8 +15,12 @@ import ./tariff { spent }
 import ./units
 
 // Picks the deep-sleep timeout with the lowest expected energy for a recording of idle gaps.
+// Several recordings are a fleet. Each is fitted by itself, and they get the one timeout that costs
+// the least per second, averaged over all their devices.
 data Options {
-  file: cli.FileOrDash?,      // one gap per line, in whole microseconds (default: standard input)
+  // one gap per line, in whole microseconds (- or none: standard input)
+  files: List<cli.FileOrDash>,
+  devices: List<Devices>,     // devices for each FILE, in the same order, or else 1 each
   idle_power: Amount,         // power drawn while idle, in milliwatts
   sleep_power: Amount,        // power drawn in deep sleep, in milliwatts
   transition_energy: Amount,  // energy to enter sleep and wake again, in microjoules
@@ -25,10 +30,15 @@ data Options {
   max_timeout: Time,          // longest timeout that the device allows
   current: Time,              // the timeout that it uses now
   candidates: List<Time>,     // a timeout to try, in place of round numbers across the range
-} where min_timeout <= max_timeout, "--min-timeout is above --max-timeout"
+}
+  where min_timeout <= max_timeout, "--min-timeout is above --max-timeout",
+    devices.is_empty() or devices.size == max(files.size, 1),
+    "give --devices once for each recording, or not at all",
+    files.count(file => file.file() is none) <= 1, "only one recording can be standard input"
 
 Options is cli.Cli {
-  file as "FILE",
+  files as "FILE",
+  devices as "--devices N",
   idle_power as "--idle-power MW",
   sleep_power as "--sleep-power MW",
   transition_energy as "--transition-energy UJ",
@@ -73,7 +83,8 @@ fn explained(error: cli.Error) -> cli.Error {
   error
 }
 
-fn read_recording(file: cli.FileOrDash?, timeouts: [Time]) -> Recording {
+// `label` goes before the message for a skipped line.
+fn read_recording(file: cli.FileOrDash?, label: Str, timeouts: [Time]) -> Recording {
   claim if succeeds {
     result.lines == Recording.add_line.calls.size and result.skipped == Log.line.calls.size
   }
@@ -93,7 +104,9 @@ fn read_recording(file: cli.FileOrDash?, timeouts: [Time]) -> Recording {
     claim Log.line.calls.size == if is_bad(line) { 1 } else { 0 }
 
     if recording.add_line(line) is some(problem) {
-      Log.line("sleepfit: skipped line {recording.lines}: {problem.message}")
+      Log.line(
+        "sleepfit: {system.unquoted_line(label)}skipped line {recording.lines}: {problem.message}"
+      )
     }
   })
 
@@ -108,6 +121,36 @@ fn Options.candidates_or_defaults(self) -> List<Time> {
 
 // The current setting is tried on the recorded gaps even if it isn't a candidate.
 fn Options.timeouts_to_tally(self) -> List<Time> { @candidates_or_defaults() + [@current] }
+
+type Unusable { message: Text }
+
+fn read_member(file: cli.FileOrDash, devices: Devices, timeouts: [Time]) -> Member {
+  name = file.text()
+  recording = read_recording(file, "{name}: ", timeouts) catch e {
+    fail Unusable { message: "{e}" }
+  }
+
+  if recording.histogram.total == 0 {
+    fail Unusable { message: "{name}: there are no gaps to fit" }
+  }
+
+  if recording.tally.micros() == 0 {
+    fail Unusable { message: "{name}: every gap is 0, so the recording covers no time" }
+  }
+
+  Member { name, devices, recording }
+}
+
+fn read_fleet(options: Options) -> List<Member> {
+  timeouts = options.timeouts_to_tally()
+  var members = List<Member>()
+  for index, file in options.files {
+    devices = if options.devices.is_empty() { 1 } else { options.devices[index] }
+    members.push(read_member(file, devices, timeouts))
+  }
+
+  members
+}
 
 fn warn_of_left_out_candidates(options: Options) {
   claim Log.line.calls.size == options.candidates.count(timeout => not allows(options, timeout))
@@ -266,33 +309,42 @@ fn cross_check(options: Options, recording: Recording, chosen: Time) -> Objectio
   hindsight.objection(options.device(), recording.tally, options.range(), chosen, options.current)
 }
 
-fn main() -> u8 {
-  // Each step gets what the one before gave, so the advice that's printed is for the user's own
-  // options and recording. Nothing else is printed, apart from the help.
-  claim before read_recording(file, _) {
-    any cli.read<Options>(_, _, _, _, _) returned options { file == options.file }
-  }
+fn advise_fleet(options: Options, members: [Member]) -> FleetAdvice {
+  candidates = options.candidates_or_defaults()
+  fleet.advise(options.device(), members, options.range(), candidates, options.current)
+}
 
-  claim before advise(options, recording) {
-    last cli.read<Options> returned given
-      and identical(given, options)
-      and last read_recording returned read
-      and identical(read, recording)
+fn cross_check_fleet(options: Options, members: [Member], chosen: Time) -> Objection? {
+  hindsight.fleet_objection(options.device(), members, options.range(), chosen, options.current)
+}
+
+fn deliver(text: Str, has_skipped_lines: Bool) -> u8 {
+  io.write_stdout(text) catch e { return stop(:output_lost, "the report is incomplete: {e}") }
+
+  outcome: Outcome = if has_skipped_lines { :skipped_lines } else { :complete }
+  outcome.exit_code
+}
+
+fn run_for_one(options: Options) -> u8 {
+  // Each step gets what the one before gave, so the advice that's printed is for the user's own
+  // options and recording.
+  claim before read_recording(file, _, _) { file == options.files.first() }
+
+  claim before advise(given, recording) {
+    identical(given, options) and last read_recording returned read and identical(read, recording)
   }
 
   claim before report.whole(recording, mixture, chosen, range, _) {
-    any advise(options, advised) returned advice {
+    any advise(_, advised) returned advice {
       identical(advised, recording)
         and identical(advice, Advice { mixture, choice: chosen })
         and range == options.range()
     }
   }
 
-  claim before cross_check(options, recording, chosen) {
-    any advise(given, advised) returned advice {
-      identical(given, options)
-        and identical(advised, recording)
-        and chosen == advice.choice.best.timeout
+  claim before cross_check(given, recording, chosen) {
+    identical(given, options) and any advise(_, advised) returned advice {
+      identical(advised, recording) and chosen == advice.choice.best.timeout
     }
   }
 
@@ -304,11 +356,11 @@ fn main() -> u8 {
     any report.whole(_, _, _, _, _) returned text { printed == text.bytes }
   }
 
-  claim never uses Stdout except [io.write_stdout, cli.read, cli.report]
+  claim never uses Stdout except [io.write_stdout]
 
   // No step is left out, unless one before it failed or the recording has no gaps.
-  claim after cli.read<Options>(_, _, _, _, _) returned _ { read_recording called }
-  claim after read_recording(_, _) returned recording {
+  claim read_recording called
+  claim after read_recording(_, _, _) returned recording {
     recording.histogram.total == 0 or advise called
   }
 
@@ -316,14 +368,13 @@ fn main() -> u8 {
   claim after cross_check(_, _, _) returned _ { io.write_stdout called }
 
   // Exit codes 0 and 1 mean that the report was written, and 0 that no line was skipped.
-  claim every read_recording(_, _) returned recording {
+  claim every read_recording(_, _, _) returned recording {
     if result <= 1 { (result == 0) == (recording.skipped == 0) }
   }
 
-  claim if cli.read<Options> returned _ { (result <= 1) == (io.write_stdout returned _) }
+  claim (result <= 1) == (io.write_stdout returned _)
 
-  options = cli.read<Options>("sleepfit") catch e { return cli.report(explained(e)) }
-  recording = read_recording(options.file, options.timeouts_to_tally()) catch e {
+  recording = read_recording(options.files.first(), "", options.timeouts_to_tally()) catch e {
     return stop(:no_report, "{e}")
   }
 
@@ -336,8 +387,41 @@ fn main() -> u8 {
   }
 
   text = report.whole(recording, advice.mixture, advice.choice, options.range(), objection)
-  io.write_stdout(text) catch e { return stop(:output_lost, "the report is incomplete: {e}") }
+  deliver(text, recording.skipped > 0)
+}
 
-  outcome: Outcome = if recording.skipped > 0 { :skipped_lines } else { :complete }
-  outcome.exit_code
+fn run_for_fleet(options: Options) -> u8 {
+  members = read_fleet(options) catch e { return stop(:no_report, e.message) }
+  warn_of_left_out_candidates(options)
+  advice = advise_fleet(options, members) catch e { return stop(:no_report, "{e.message}") }
+  objection = cross_check_fleet(options, members, advice.choice.best.timeout) catch e {
+    return stop(:no_report, "{e.message}")
+  }
+
+  text = report.for_fleet(members, advice, options.range(), objection)
+  deliver(text, members.any(member => member.recording.skipped > 0))
+}
+
+fn main() -> u8 {
+  // Options that are accepted go to the run for their number of recordings, which decides the exit
+  // code. Nothing else is read or printed, apart from the help.
+  claim before run_for_one(options) {
+    last cli.read<Options> returned given and identical(given, options) and options.files.size <= 1
+  }
+
+  claim before run_for_fleet(options) {
+    last cli.read<Options> returned given and identical(given, options) and options.files.size >= 2
+  }
+
+  claim after cli.read<Options>(_, _, _, _, _) returned _ {
+    run_for_one called or run_for_fleet called
+  }
+
+  claim every run_for_one(_) returned exit_code { result == exit_code }
+  claim every run_for_fleet(_) returned exit_code { result == exit_code }
+  claim never uses read_recording except [run_for_one, run_for_fleet]
+  claim never uses Stdout except [run_for_one, run_for_fleet, cli.read, cli.report]
+
+  options = cli.read<Options>("sleepfit") catch e { return cli.report(explained(e)) }
+  if options.files.size <= 1 { run_for_one(options) } else { run_for_fleet(options) }
 }

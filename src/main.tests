@@ -1,5 +1,5 @@
 // These tests run the real main on a simulated machine.
-import server/scenarios { CommandResult, run_command }
+import server/scenarios { CommandResult, run_command, write_file }
 import ./buckets { Gap }
 import ./samples { draw_gaps }
 
@@ -434,7 +434,8 @@ test "any device and recording get a report, unless the costs overflow" (
   rest: List<Gap>,
 ) {
   options = Options {
-    file: none,
+    files: [],
+    devices: [],
     idle_power: amounts[0],
     sleep_power: amounts[1],
     transition_energy: amounts[2],
@@ -459,4 +460,212 @@ test "any device and recording get a report, unless the costs overflow" (
   text = report.whole(recording, advice.mixture, advice.choice, options.range(), objection)
   expect text.contains("\nChosen:  {units.exact_time(advice.choice.best.timeout)} ")
   expect not text.contains("NaN") and not text.contains("Infinity")
+}
+
+fn with_recordings(scene: fn()) {
+  with_tool(() => {
+    write_file("busy.txt", bursts(480, 20_000.0) + bursts(20, 400_000.0))
+    write_file("quiet.txt", bursts(150, 2000.0) + bursts(350, 3e6))
+    write_file("short.txt", bursts(40, 3000.0))
+    write_file("slow.txt", bursts(30, 900_000.0))
+    write_file("timer.txt", bursts(160, 2000.0) + "60000\n".repeat(40))
+    write_file("stuck.txt", "0\n0\n0\n")
+    scene()
+  })
+}
+
+test "a fleet's whole report" with scenarios {
+  timeouts = "--min-timeout 5ms --max-timeout 150ms --current 20ms"
+  with_recordings(() => {
+    expect sleepfit("busy.txt quiet.txt --devices 9000 --devices 1000 {timeouts}")
+      == CommandResult {
+        stdout: """
+          Recording busy.txt
+          Read 500 gaps into 117 buckets.
+
+          Fitted components
+             weight  mean gap  rate (1/s)
+             0.9603   20.03ms       49.92
+            0.03973   397.5ms       2.516
+          The fit's largest error in the chance of sleeping is 0.21%.
+
+          Recording quiet.txt
+          Read 500 gaps into 171 buckets.
+
+          Fitted components
+            weight  mean gap  rate (1/s)
+            0.3003   2.011ms       497.3
+            0.6997    2.998s      0.3336
+          The fit's largest error in the chance of sleeping is 0.15%.
+
+          Expected cost for the fleet, in uJ per second for each device
+            timeout  idle  sleep  transition  latency  total
+                5ms  1202  442.8        8106     2027  11778
+                6ms  1409  432.9        7731     1933  11506
+                8ms  1797  414.4        7034     1758  11003
+               10ms  2149  397.7        6402     1601  10550
+               12ms  2470  382.4        5831     1458  10141
+               15ms  2899  362.0        5074     1269   9603
+               20ms  3494  333.6        4038     1010   8875  <- current
+               25ms  3969  311.0        3230    807.5   8317
+               30ms  4350  292.9        2599    649.8   7892
+               40ms  4907  266.3        1722    430.6   7327
+               50ms  5283  248.4        1187    296.7   7015
+               60ms  5548  235.8       858.0    214.5   6857
+               80ms  5899  219.1       528.8    132.2   6779  <- chosen
+              100ms  6137  207.8       397.4    99.36   6842
+              120ms  6329  198.6       339.4    84.86   6952
+              150ms  6578  186.8       298.2    74.54   7137
+
+          Expected cost for each recording, in uJ per second
+            devices  sleeps  chosen  current  own timeout  own cost  recording
+              9,000   5.02%    7429     9780         80ms      7429  busy.txt
+              1,000  68.13%   928.5    735.0          5ms     691.7  quiet.txt
+
+          Chosen:  80ms costs 6779 uJ per second.
+          Current: 20ms costs 8875 uJ per second.
+          Changing to 80ms saves 2096 uJ per second (23.62%).
+
+          """,
+      }
+  })
+}
+
+test "a fleet may include standard input, and a skipped line names its recording" with scenarios {
+  timeouts = "--max-timeout 30ms --current 60ms"
+    + " --candidate 2ms --candidate 10ms --candidate 30ms --candidate 60ms"
+  with_recordings(() => {
+    run = sleepfit("short.txt - slow.txt {timeouts}", input: "gap_us\n{bursts(50, 25_000.0)}\n-7\n")
+    expect run == CommandResult {
+      exit_code: 1,
+      stdout: """
+        Recording short.txt
+        Read 40 gaps into 40 buckets.
+
+        Fitted components
+          weight  mean gap  rate (1/s)
+           1.000   2.981ms       335.4
+        The fit's largest error in the chance of sleeping is 1.46%.
+
+        Recording -
+        Read 50 gaps into 49 buckets, and skipped 2 lines.
+
+        Fitted components
+          weight  mean gap  rate (1/s)
+           1.000   24.83ms       40.27
+        The fit's largest error in the chance of sleeping is 1.14%.
+
+        Recording slow.txt
+        Read 30 gaps into 30 buckets.
+
+        Fitted components
+          weight  mean gap  rate (1/s)
+           1.000   886.7ms       1.128
+        The fit's largest error in the chance of sleeping is 2.09%.
+
+        Expected cost for the fleet, in uJ per second for each device
+          timeout  idle  sleep  transition  latency  total
+              2ms  1989  405.3       27970     6992  37357
+             10ms  4577  282.0        5301     1325  11485
+             30ms  6071  210.9        1751    437.9   8471  <- chosen
+
+        Expected cost for each recording, in uJ per second
+          devices  sleeps  chosen  current  own timeout  own cost  recording
+                1  <0.01%   10507    10500         30ms     10507  short.txt
+                1  29.88%   13528    11405         30ms     13528  -
+                1  96.67%    1378     1681          2ms      1085  slow.txt
+
+        Chosen:  30ms costs 8471 uJ per second.
+        Current: 60ms costs 7862 uJ per second.
+        The current timeout is outside the allowed range.
+        Changing to 30ms adds 608.9 uJ per second. No allowed candidate is as cheap as the current timeout.
+
+        """,
+      stderr: """
+        sleepfit: -: skipped line 1: expected a whole number of microseconds
+        sleepfit: -: skipped line 53: the gap is negative
+        sleepfit: left out the candidate 60ms, which is outside the allowed range
+
+        """,
+    }
+  })
+}
+
+const three_candidates =
+  "--max-timeout 10s --current 20ms" + " --candidate 5ms --candidate 20ms --candidate 80ms"
+
+test "one recording gets its usual report, however many devices it stands for" with scenarios {
+  with_recordings(() => {
+    expect sleepfit("slow.txt --devices 40 {three_candidates}") == CommandResult {
+      stdout: """
+        Read 30 gaps into 30 buckets.
+
+        Fitted components
+          weight  mean gap  rate (1/s)
+           1.000   886.7ms       1.128
+        The fit's largest error in the chance of sleeping is 2.09%.
+
+        Expected cost per gap, in uJ
+          timeout  sleeps   idle  sleep  transition  latency  total
+              5ms  99.44%  52.35  440.9       397.8    99.44  990.4  <- chosen
+             20ms  97.77%  207.6  433.5       391.1    97.77   1130  <- current
+             80ms  91.37%  803.2  405.1       365.5    91.37   1665
+
+        Chosen:  5ms costs 990.4 uJ per gap, and sleeps in 99.44% of gaps.
+        Current: 20ms costs 1130 uJ per gap, and sleeps in 97.77% of gaps.
+        Changing to 5ms saves 139.6 uJ per gap (12.35%).
+
+        """,
+    }
+
+    // It may cover no time, and its messages don't name it.
+    for input in ["0\n-5\n0\n", ""] {
+      write_file("log", input)
+      for arguments in ["--devices 7", "- --devices 1", "log --devices 1000000000"] {
+        expect sleepfit(arguments, input) == sleepfit("", input)
+      }
+    }
+  })
+}
+
+// Reading the first file would fail with another message.
+test "a bad --devices or a second dash is refused before anything is read" with scenarios {
+  with_recordings(() => {
+    for arguments in [
+      "short.txt slow.txt --devices 40",
+      "missing slow.txt --devices 1 --devices 2 --devices 3",
+      "missing --devices 1 --devices 2",
+      "--devices 1 --devices 2",
+    ] {
+      expect sleepfit(arguments)
+        == refusal("give --devices once for each recording, or not at all (see --help)")
+    }
+
+    for arguments in ["missing", "missing slow.txt --devices 1"] {
+      for count in ["0", "-1", "1000000001"] {
+        expect sleepfit("{arguments} --devices {count}")
+          == refusal("--devices: has to be from 1 to 1,000,000,000 (see --help)")
+      }
+
+      expect sleepfit("{arguments} --devices 1.5")
+        == refusal("--devices has to be an integer (see --help)")
+    }
+
+    expect sleepfit("missing - -")
+      == refusal("only one recording can be standard input (see --help)")
+  })
+}
+
+test "a fleet has no report if any recording can't be used, and the message names it"
+    with scenarios {
+  (name, message) = each(
+    ("missing", "\"missing\": no such file or folder"),
+    ("-", "-: there are no gaps to fit"),
+    ("stuck.txt", "stuck.txt: every gap is 0, so the recording covers no time"),
+  )
+
+  with_recordings(() => {
+    expect sleepfit("slow.txt {name} {three_candidates}") == refusal(message)
+    expect sleepfit("{name} slow.txt {three_candidates}") == refusal(message)
+  })
 }
