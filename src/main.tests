@@ -1,7 +1,9 @@
 // These tests run the real main on a simulated machine.
+import big { Integer }
+import random
 import server/scenarios { CommandResult, run_command, write_file }
 import ./buckets { Gap }
-import ./samples { draw_gaps }
+import ./samples { draw_gaps, member_of }
 
 fn with_tool(scene: fn()) {
   scenarios.run(main, autostart: false, files: [("gaps", "100\n2000\n")], scene)
@@ -427,13 +429,8 @@ test "the report warns exactly when going through the gaps finds a rival that sa
 // The command line takes no infinite amounts.
 type FiniteAmount = F64 where it >= 0.0 and it.is_finite()
 
-test "any device and recording get a report, unless the costs overflow" (
-  amounts: [FiniteAmount; 4],
-  times: [Time; 4],
-  first: Gap,
-  rest: List<Gap>,
-) {
-  options = Options {
+fn options_from(amounts: [FiniteAmount; 4], times: [Time; 4]) -> Options {
+  Options {
     files: [],
     devices: [],
     idle_power: amounts[0],
@@ -446,7 +443,15 @@ test "any device and recording get a report, unless the costs overflow" (
     current: times[3],
     candidates: [],
   }
+}
 
+test "any device and recording get a report, unless the costs overflow" (
+  amounts: [FiniteAmount; 4],
+  times: [Time; 4],
+  first: Gap,
+  rest: List<Gap>,
+) {
+  options = options_from(amounts, times)
   var recording = Recording(options.timeouts_to_tally())
   for gap in rest + [first] { _ = recording.add_line("{gap}") }
   (advice, objection) = {
@@ -668,4 +673,260 @@ test "a fleet has no report if any recording can't be used, and the message name
     expect sleepfit("slow.txt {name} {three_candidates}") == refusal(message)
     expect sleepfit("{name} slow.txt {three_candidates}") == refusal(message)
   })
+}
+
+// What follows the recordings' own fits.
+fn fleet_part(run: CommandResult) -> Text {
+  rest = run.stdout.cut_text("for each device\n").1 else panic("there's no report for a fleet")
+  "{rest}"
+}
+
+test "one device among a billion pays for the compromise" with scenarios {
+  devices = "--devices 1000000000 --devices 1"
+  with_recordings(() => {
+    run = sleepfit("quiet.txt busy.txt {devices} {three_candidates} --candidate 40ms")
+    expect run.exit_code == 0 and run.stdout.starts_with("Recording quiet.txt\n")
+    expect fleet_part(run) == """
+        timeout   idle  sleep  transition  latency  total
+            5ms  20.27  499.0       137.9    34.49  691.7  <- chosen
+           20ms  72.82  496.5       132.5    33.13  735.0  <- current
+           40ms  142.2  493.2       131.6    32.91  799.9
+           80ms  279.5  486.7       129.9    32.47  928.5
+
+      Expected cost for each recording, in uJ per second
+              devices  sleeps  chosen  current  own timeout  own cost  recording
+        1,000,000,000  72.35%   691.7    735.0          5ms     691.7  quiet.txt
+                    1  78.74%   13009     9780         80ms      7429  busy.txt
+
+      Chosen:  5ms costs 691.7 uJ per second.
+      Current: 20ms costs 735.0 uJ per second.
+      Changing to 5ms saves 43.27 uJ per second (5.89%).
+
+      """
+  })
+}
+
+const timer_fleet = "timer.txt slow.txt --max-timeout 10s --current 100ms"
+  + " --candidate 15ms --candidate 30ms --candidate 60ms --candidate 80ms"
+
+test "a timer in enough of the fleet gets a warning" with scenarios {
+  with_recordings(() => {
+    run = sleepfit("{timer_fleet} --devices 3 --devices 2")
+    expect run.exit_code == 0
+      and run.stdout.contains("Are the gaps periodic?\n\nRecording slow.txt\n")
+    expect fleet_part(run) == """
+        timeout  idle  sleep  transition  latency  total
+           15ms  2151  397.6        3368    842.1   6759  <- chosen
+           30ms  3306  342.6        2542    635.5   6826
+           60ms  4846  269.2        1474    368.6   6959
+           80ms  5500  238.1        1043    260.8   7042
+
+      Expected cost for each recording, in uJ per second
+        devices  sleeps  chosen  current  own timeout  own cost  recording
+              3  18.37%   10450    10490         15ms     10450  timer.txt
+              2  98.32%    1222     2070         15ms      1222  slow.txt
+
+      Chosen:  15ms costs 6759 uJ per second.
+      Current: 100ms costs 7122 uJ per second.
+      Changing to 15ms saves 362.8 uJ per second (5.09%).
+      Warning: on the recorded gaps themselves, 80ms costs 2.58% less than the chosen timeout.
+      There 80ms costs 7047 uJ per second, the chosen 7234, and the current 7128.
+
+      """
+  })
+}
+
+test "a timer in a small part of the fleet gets no warning about the choice" with scenarios {
+  with_recordings(() => {
+    run = sleepfit("{timer_fleet} --devices 1 --devices 50")
+    expect run.exit_code == 0
+      and run.stdout.contains("Are the gaps periodic?\n\nRecording slow.txt\n")
+    expect fleet_part(run) == """
+        timeout   idle  sleep  transition  latency  total
+           15ms  240.7  488.5       539.1    134.8   1403  <- chosen
+           30ms  445.9  478.8       504.9    126.2   1556
+           60ms  822.9  460.8       456.0    114.0   1854
+           80ms   1056  449.7       432.8    108.2   2047
+
+      Expected cost for each recording, in uJ per second
+        devices  sleeps  chosen  current  own timeout  own cost  recording
+              1  18.37%   10450    10490         15ms     10450  timer.txt
+             50  98.32%    1222     2070         15ms      1222  slow.txt
+
+      Chosen:  15ms costs 1403 uJ per second.
+      Current: 100ms costs 2235 uJ per second.
+      Changing to 15ms saves 832.2 uJ per second (37.23%).
+
+      """
+  })
+}
+
+test "each recording's lines count from 1, and any one of them sets the exit code" with scenarios {
+  with_tool(() => {
+    write_file("unit 7.txt", "100\n\n-5\n")
+    complaint = "sleepfit: unit 7.txt: skipped line 3: the gap is negative\n"
+    for arguments in ["'unit 7.txt' gaps", "gaps 'unit 7.txt'"] {
+      run = sleepfit(arguments)
+      expect run.exit_code == 1 and run.stderr == complaint
+    }
+
+    expect sleepfit("'unit 7.txt' 'unit 7.txt'").stderr == complaint + complaint
+  })
+}
+
+test "a fleet is refused if no candidate is allowed, or a cost per second overflows"
+    with scenarios {
+  with_tool(() => {
+    expect sleepfit("gaps gaps --candidate 999us") == CommandResult {
+      exit_code: 2,
+      stderr: """
+        sleepfit: left out the candidate 999us, which is outside the allowed range
+        sleepfit: no candidate is within the allowed range
+
+        """,
+    }
+
+    expect sleepfit("gaps --idle-power 1e306").exit_code == 0
+    expect sleepfit("gaps gaps --idle-power 1e306")
+      == refusal("the powers or prices are so large that the costs overflow")
+    expect sleepfit("gaps gaps --idle-power 1e305 --devices 1000000000 --devices 9").exit_code == 0
+  })
+}
+
+// The first gap is never 0, so the recording covers some time.
+data DrawnRecording { devices: Devices, first: Step, rest: DrawnGaps }
+type DrawnFleet = List<DrawnRecording> where 2 <= it.size <= 4
+
+fn DrawnRecording.gaps(self) -> List<Int> {
+  @rest.map(((step, offset)) => max(step * 10_000 + offset, 0)) + [@first * 10_000 + 1]
+}
+
+// Saves each recording under its index.
+fn write_fleet(recordings: DrawnFleet) {
+  for index, recording in recordings {
+    write_file("{index}.txt", recording.gaps().map(gap => "{gap}\n").join(""))
+  }
+}
+
+fn fleet_arguments(recordings: DrawnFleet, order: [Int]) -> Text {
+  order.map(index => "{index}.txt --devices {recordings[index].devices}").join(" ")
+}
+
+test "each recording is fitted and advised as if alone, and their order changes nothing" (
+  recordings: DrawnFleet,
+  seed: Int,
+) with scenarios {
+  given = List.filled_by(recordings.size, index => index)
+  var shuffled = copy given, rng = random.new(seed)
+  rng.shuffle(edit shuffled)
+  with_tool(() => {
+    write_fleet(recordings)
+    report = sleepfit(fleet_arguments(recordings, given)).stdout
+    reordered = sleepfit(fleet_arguments(recordings, shuffled)).stdout
+    expect reordered.lines().sorted() == report.lines().sorted()
+
+    for index in given {
+      alone = sleepfit("{index}.txt").stdout
+      fit = alone.cut_text("\nExpected cost").0
+      expect report.contains("Recording {index}.txt\n{fit}\n")
+      expect reordered.contains("Recording {index}.txt\n{fit}\n")
+
+      row = report.lines().last_where(line => line.ends_with("{index}.txt")) else panic("no row")
+      expect alone.contains("\nChosen:  {row.words().list()[4]} ")
+    }
+  })
+}
+
+// A slow model of a fleet's recorded cost per second, in microjoules, as an exact fraction.
+fn DrawnDevice.spent_by_fleet(
+  self,
+  recordings: DrawnFleet,
+  timeout: Duration,
+) -> (Integer, Integer) {
+  var above = Integer.from_int(0), below = Integer.from_int(1)
+  for recording in recordings {
+    spent = below.mul_int(@spent(recording.gaps(), timeout)).mul_int(100 * recording.devices)
+    above = above.mul_int(recording.gaps().sum()).add(spent)
+    below = below.mul_int(recording.gaps().sum())
+  }
+
+  (above, below.mul_int(recordings.sum(recording => recording.devices)))
+}
+
+fn quotient(above: Integer, below: Integer) -> F64 {
+  above.divide_to_float(below) else panic("the figures are modest")
+}
+
+test "a fleet is warned exactly when going through its gaps finds a rival that saves over 2%" (
+  drawn_device: DrawnDevice,
+  recordings: DrawnFleet,
+  longest_step: Step,
+  current_step: Step,
+  listed_steps: List<Step>,
+) with scenarios {
+  typical = DrawnDevice { idle: 105, sleep: 5, transition: 1000, price: 50, latency_micros: 2000 }
+  drawn = each(typical, drawn_device)
+  (longest, current) = (longest_step * 10ms, current_step * 10ms)
+  listed = listed_steps.map(step => step * 10ms) + [longest]
+  rivals = (listed + [current]).filter(timeout => timeout <= longest).sorted()
+  timeouts = "--min-timeout 0s --max-timeout {longest} --current {current}"
+    + listed.map(timeout => " --candidate {timeout}").join("")
+
+  with_tool(() => {
+    write_fleet(recordings)
+    files = fleet_arguments(recordings, List.filled_by(recordings.size, index => index))
+    run = sleepfit("{files} {drawn.arguments()} {timeouts}")
+    expect run.exit_code == 0
+
+    chosen = listed.first_where(timeout => {
+      timeout <= longest and run.stdout.contains("\nChosen:  {units.exact_time(timeout)} ")
+    }) else panic("an allowed candidate is chosen")
+
+    // The fractions all have the same denominator.
+    var best = rivals[0]
+    for rival in rivals {
+      least = drawn.spent_by_fleet(recordings, best).0
+      if drawn.spent_by_fleet(recordings, rival).0.compare(least) <= 0 { best = rival }
+    }
+
+    fractions = [best, chosen, current].map(timeout => drawn.spent_by_fleet(recordings, timeout))
+    if fractions[0].0.mul_int(100).compare(fractions[1].0.mul_int(98)) >= 0 {
+      expect not ending(run).any(line => line.starts_with("Warning") or line.starts_with("There"))
+      return
+    }
+
+    name = units.exact_time(best)
+    saving = units.percent(quotient(fractions[1].0.sub(fractions[0].0), fractions[1].0))
+    costs = fractions.map(((above, below)) => units.number(quotient(above, below)))
+    expect ending(run).last_items(2) == [
+      "Warning: on the recorded gaps themselves, {name} costs {saving} less than the chosen timeout.",
+      "There {name} costs {costs[0]} uJ per second, the chosen {costs[1]}, and the current {costs[2]}.",
+    ]
+  })
+}
+
+type PositiveGap = Int where it > 0
+type AnyFleet = List<(Devices, PositiveGap, List<Gap>)> where 2 <= it.size <= 3
+
+test "any device and fleet get a report, unless the costs overflow" (
+  amounts: [FiniteAmount; 4],
+  times: [Time; 4],
+  recordings: AnyFleet,
+) {
+  options = options_from(amounts, times)
+  members = recordings.map(((devices, first, rest)) => {
+    member_of(devices, options.timeouts_to_tally(), rest + [Gap(first)])
+  })
+
+  (advice, objection) = {
+    advised = advise_fleet(options, members)
+    (advised, cross_check_fleet(options, members, advised.choice.best.timeout))
+  } catch e {
+    expect e == Refusal.overflow and amounts.any(amount => amount > 1e280)
+    return
+  }
+
+  text = report.for_fleet(members, advice, options.range(), objection)
+  expect text.contains("\nChosen:  {units.exact_time(advice.choice.best.timeout)} ")
+  expect not text.contains("NaN") and not text.contains("Infinity")
 }
