@@ -36,6 +36,8 @@ fn weighted_mean(shares: [F64], costs: [Cost], figure: fn(Cost) -> F64) -> F64 {
 
 // The mean cost per second, over all the devices.
 pub fn expected_cost(device: Device, models: [Model], timeout: Time) -> Cost {
+  claim result.timeout == timeout
+
   all_devices = F64(models.sum(model => model.devices))
   shares = models.map(model => F64(model.devices) / all_devices)
   costs = models.map(model => cost_per_second(device, model.mixture, timeout))
@@ -55,6 +57,55 @@ fn has_finite_parts(cost: Cost) -> Bool {
   [cost.idle, cost.sleep, cost.transition, cost.latency].all(part => part.is_finite())
 }
 
+// No allowed candidate is cheaper, or longer and just as cheap.
+spec fn is_cheapest(
+  best: Cost,
+  device: Device,
+  models: [Model],
+  range: Range,
+  candidates: [Time],
+) -> Bool {
+  every timeout in candidates {
+    if range.allows(timeout) {
+      total = expected_cost(device, models, timeout).total
+      best.total < total or (best.total == total and timeout <= best.timeout)
+    }
+  }
+}
+
+// It has the cost of each allowed candidate, and nothing else.
+spec fn is_curve(
+  curve: [Cost],
+  device: Device,
+  models: [Model],
+  range: Range,
+  candidates: [Time],
+) -> Bool {
+  (every timeout in candidates {
+    if range.allows(timeout) {
+      any cost in curve { cost.timeout == timeout }
+    }
+  })
+    and every cost in curve {
+      candidates.has(cost.timeout)
+        and range.allows(cost.timeout)
+        and identical(cost, expected_cost(device, models, cost.timeout))
+    }
+}
+
+spec fn overflows(
+  device: Device,
+  models: [Model],
+  range: Range,
+  candidates: [Time],
+  current: Time,
+) -> Bool {
+  not expected_cost(device, models, current).total.is_finite() or any timeout in candidates {
+    cost = expected_cost(device, models, timeout)
+    range.allows(timeout) and not (cost.total.is_finite() and has_finite_parts(cost))
+  }
+}
+
 fn choose(
   device: Device,
   models: [Model],
@@ -62,41 +113,68 @@ fn choose(
   candidates: [Time],
   current: Time,
 ) -> Choice {
+  claim fails Refusal.none_allowed == not candidates.any(timeout => range.allows(timeout))
+  claim if fails Refusal.overflow { overflows(device, models, range, candidates, current) }
+
+  claim if succeeds { is_cheapest(result.best, device, models, range, candidates) }
+  claim if succeeds { is_curve(result.curve, device, models, range, candidates) }
+
   found =
     choice.choose_by(range, candidates, current, timeout => expected_cost(device, models, timeout))
+  prove every timeout in candidates {
+    if range.allows(timeout) {
+      any cost in found.curve {
+        cost.timeout == timeout and identical(cost, expected_cost(device, models, timeout))
+      }
+    }
+  }
+
   if not found.curve.all(has_finite_parts) { fail Refusal.overflow }
   found
 }
 
 // What the choice means for one recording's devices, per second. `own` is for the timeout that the
 // recording would get alone.
-pub data Stake { mixture: Mixture, chosen: Cost, current: Cost, own: Cost }
+pub data Stake { chosen: Cost, current: Cost, own: Cost }
 
-// The stakes are in the order of the members.
-pub data FleetAdvice { choice: Choice, stakes: List<Stake> }
+// The models and the stakes are in the order of the members.
+pub data FleetAdvice { models: List<Model>, choice: Choice, stakes: List<Stake> }
 
-fn Member.model(self) -> Model {
+pub fn Member.model(self) -> Model {
   Model { devices: @devices, mixture: fitting.fit(@recording.histogram.occupied()) }
 }
 
 pub fn advise(
   device: Device,
-  members: [Member],
+  models: [Model],
   range: Range,
   candidates: [Time],
   current: Time,
 ) -> FleetAdvice {
-  models = members.map(member => member.model())
+  claim fails Refusal.none_allowed == not candidates.any(timeout => range.allows(timeout))
+
+  // Otherwise it's refused only if a cost overflows, for the fleet or for one recording alone.
+  claim if fails Refusal.overflow {
+    overflows(device, models, range, candidates, current) or any model in models {
+      choice.choose(device, model.mixture, range, candidates, current) fails Refusal.overflow
+    }
+  }
+
+  claim if succeeds {
+    is_cheapest(result.choice.best, device, models, range, candidates)
+      and is_curve(result.choice.curve, device, models, range, candidates)
+  }
+
   found = choose(device, models, range, candidates, current)
-  stakes = models.map(model => {
+  var stakes = List<Stake>()
+  for model in models {
     alone = choice.choose(device, model.mixture, range, candidates, current)
-    Stake {
-      mixture: model.mixture,
+    stakes.push(Stake {
       chosen: cost_per_second(device, model.mixture, found.best.timeout),
       current: cost_per_second(device, model.mixture, current),
       own: cost_per_second(device, model.mixture, alone.best.timeout),
-    }
-  })
+    })
+  }
 
-  FleetAdvice { choice: found, stakes }
+  FleetAdvice { models, choice: found, stakes }
 }

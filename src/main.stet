@@ -6,7 +6,7 @@ import time
 import ./choice { Choice, Range, Refusal }
 import ./energy { Amount, Cost, Device, Time }
 import ./fitting
-import ./fleet { Devices, FleetAdvice, Member }
+import ./fleet { Devices, FleetAdvice, Member, Model }
 import ./hindsight { Objection }
 import ./mixture { Mixture }
 import ./recording { Recording, gap_on, is_bad }
@@ -309,9 +309,69 @@ fn cross_check(options: Options, recording: Recording, chosen: Time) -> Objectio
   hindsight.objection(options.device(), recording.tally, options.range(), chosen, options.current)
 }
 
+spec fn fleet_cost_of(options: Options, models: [Model], timeout: Time) -> Cost {
+  fleet.expected_cost(device_of(options), models, timeout)
+}
+
 fn advise_fleet(options: Options, members: [Member]) -> FleetAdvice {
+  claim fails Refusal.none_allowed
+    == (not options.candidates.is_empty()
+      and not options.candidates.any(timeout => allows(options, timeout)))
+
+  // Each recording is fitted as if it were the only one, and keeps its own devices.
+  claim if succeeds {
+    result.models.size == members.size and every index, member in members {
+      result.models[index].devices == member.devices
+        and identical(
+          result.models[index].mixture,
+          fitting.fit(member.recording.histogram.occupied()),
+        )
+    }
+  }
+
+  claim if succeeds {
+    identical(result.choice.best, fleet_cost_of(options, result.models, result.choice.best.timeout))
+      and identical(result.choice.current, fleet_cost_of(options, result.models, options.current))
+  }
+
+  // The choice is an allowed candidate, and no other is cheaper, or longer and just as cheap.
+  claim if succeeds {
+    is_candidate(options, result.choice.best.timeout)
+      and allows(options, result.choice.best.timeout)
+  }
+
+  claim if succeeds {
+    every timeout: Time {
+      if is_candidate(options, timeout) and allows(options, timeout) {
+        total = fleet_cost_of(options, result.models, timeout).total
+        result.choice.best.total < total
+          or (result.choice.best.total == total and timeout <= result.choice.best.timeout)
+      }
+    }
+  }
+
+  // The curve has the cost of each allowed candidate, and of nothing else.
+  claim if succeeds {
+    every timeout: Time {
+      (is_candidate(options, timeout) and allows(options, timeout))
+        == any cost in result.choice.curve { cost.timeout == timeout }
+    }
+  }
+
+  claim if succeeds {
+    every cost in result.choice.curve {
+      identical(cost, fleet_cost_of(options, result.models, cost.timeout))
+    }
+  }
+
+  // A user who lists no candidates is never told to leave an allowed setting for a costlier one.
+  claim if succeeds and options.candidates.is_empty() and allows(options, options.current) {
+    result.choice.best.total <= result.choice.current.total
+  }
+
   candidates = options.candidates_or_defaults()
-  fleet.advise(options.device(), members, options.range(), candidates, options.current)
+  models = members.map(member => member.model())
+  fleet.advise(options.device(), models, options.range(), candidates, options.current)
 }
 
 fn cross_check_fleet(options: Options, members: [Member], chosen: Time) -> Objection? {
@@ -319,6 +379,9 @@ fn cross_check_fleet(options: Options, members: [Member], chosen: Time) -> Objec
 }
 
 fn deliver(text: Str, has_skipped_lines: Bool) -> u8 {
+  claim (result <= 1) == (io.write_stdout returned _)
+  claim if result <= 1 { (result == 0) == not has_skipped_lines }
+
   io.write_stdout(text) catch e { return stop(:output_lost, "the report is incomplete: {e}") }
 
   outcome: Outcome = if has_skipped_lines { :skipped_lines } else { :complete }

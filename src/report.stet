@@ -183,11 +183,11 @@ pub fn for_fleet(
   range: Range,
   objection: Objection?,
 ) -> Text {
-  require advice.stakes.size == members.size
+  require advice.models.size == members.size, advice.stakes.size == members.size
 
   var sections = List<Text>()
   for index, member in members {
-    fit = recording_and_fit(member.recording, advice.stakes[index].mixture)
+    fit = recording_and_fit(member.recording, advice.models[index].mixture)
     sections.push("Recording {printf.replace_control_chars(member.name)}\n{fit}")
   }
 

@@ -81,7 +81,7 @@ test "the report prints the choice that was made, and every cost on the curve" (
 const wide = Range { shortest: 0s, longest: 1s }
 
 fn advice_for(members: [Member]) -> FleetAdvice {
-  fleet.advise(sensor, members, wide, [1ms, 10ms, 100ms], 5ms)
+  fleet.advise(sensor, members.map(member => member.model()), wide, [1ms, 10ms, 100ms], 5ms)
 }
 
 test "a fleet's tables have each cost on the curve, and a row for each recording" {
