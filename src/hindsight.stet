@@ -154,29 +154,88 @@ pub fn objection(
   judge(bills, range, chosen, current)
 }
 
+spec fn length_of(member: Member) -> Int { member.recording.tally.gaps.sum() }
+
 // A time that each recording's length goes into evenly.
+spec fn common_length(members: [Member]) -> Int {
+  claim result > 0
+  claim every member in members { result % length_of(member) == 0 }
+
+  last = members.last() else return 1
+  common_length(members[..members.size - 1]) * length_of(last)
+}
+
+// What a recording's devices would have spent in this time, gap by gap.
+spec fn spent_in(micros: Int, device: Device, member: Member, timeout: Time) -> Int {
+  micros / length_of(member) * member.devices * spent(device, member.recording.tally.gaps, timeout)
+}
+
+// The fleet's recorded cost per second, times a factor that's the same for every timeout.
+pub spec fn fleet_spent(device: Device, members: [Member], timeout: Time) -> Int {
+  members.sum(member => spent_in(common_length(members), device, member, timeout))
+}
+
 fn common_micros(members: [Member]) -> Integer {
+  claim result.value() == common_length(members)
+
   var product = Integer.from_int(1)
-  for member in members {
+  for index, member in members {
+    invariant product.value() == common_length(members[..index])
+
     product = product.mul(Integer.from_i128(member.recording.tally.micros()))
   }
 
   product
 }
 
-// Each device repeats its recording until they have all run for the same time. The totals are then
-// in proportion to the fleet's costs per second, and are still whole numbers.
+// What a recording's devices would have spent under each tallied timeout, if they repeated the
+// recording for this long.
+fn repeated_totals(tariff: Tariff, member: Member, micros: Integer) -> List<Integer> {
+  proved require micros.value() > 0
+
+  claim result.size == member.recording.tally.timeouts.size
+  claim every index, timeout in member.recording.tally.timeouts {
+    result[index].value() == spent_in(micros.value(), tariff.device, member, timeout)
+  }
+
+  tally = member.recording.tally
+  repeats =
+    micros.div_rem_floor(Integer.from_i128(tally.micros())) else panic("it covers some time")
+  weight = repeats.quotient.mul_int(member.devices)
+  prove repeats.quotient.value() == micros.value() / length_of(member)
+  usages = tally.usages()
+  prove every usage in usages {
+    charge(tariff.device, usage) == spent(tariff.device, tally.gaps, usage.timeout)
+  } by {
+    charge_is_spent(tariff.device, usage, tally.gaps)
+  }
+
+  usages.map(usage => weight.mul(tariff.total(usage)))
+}
+
+// Every device runs for the same time, so the totals are in proportion to the fleet's costs per
+// second, and are still whole numbers.
 fn fleet_bills(tariff: Tariff, members: [Member], timeouts: [Time]) -> List<Bill> {
+  proved require every member in members { member.recording.tally.timeouts == timeouts }
+
+  claim result.size == timeouts.size
+  claim every index, bill in result {
+    bill.timeout == timeouts[index]
+      and bill.total.value() == fleet_spent(tariff.device, members, bill.timeout)
+  }
+
   micros = common_micros(members)
   var totals = List.filled(timeouts.size, Integer.from_int(0))
-  for member in members {
-    tally = member.recording.tally
-    repeats =
-      micros.div_rem_floor(Integer.from_i128(tally.micros())) else panic("it covers some time")
-    weight = repeats.quotient.mul_int(member.devices)
-    for index, usage in tally.usages() {
-      totals[index] = totals[index].add(weight.mul(tariff.total(usage)))
+  for done, member in members {
+    invariant totals.size == timeouts.size
+    invariant every index, timeout in timeouts {
+      totals[index].value() == members[..done].sum(
+        earlier => spent_in(common_length(members), tariff.device, earlier, timeout)
+      )
     }
+
+    added = repeated_totals(tariff, member, micros)
+    totals = List.filled_by(timeouts.size, index => totals[index].add(added[index]))
   }
 
   device_micros = micros.mul_int(members.sum(member => member.devices))
@@ -187,7 +246,16 @@ fn fleet_bills(tariff: Tariff, members: [Member], timeouts: [Time]) -> List<Bill
   })
 }
 
-// The same check, made once for a whole fleet.
+fn tallied(members: [Member]) -> [Time] { members[0].recording.tally.timeouts }
+
+pub spec fn fleet_overflows(device: Device, members: [Member], timeout: Time) -> Bool {
+  tariff = Tariff.of(device) else return true
+  any bill in fleet_bills(tariff, members, tallied(members)) {
+    bill.timeout == timeout and bill.mean is none
+  }
+}
+
+// The same check, made once for a whole fleet. Every recording was tallied for the same timeouts.
 pub fn fleet_objection(
   device: Device,
   members: [Member],
@@ -195,11 +263,37 @@ pub fn fleet_objection(
   chosen: Time,
   current: Time,
 ) -> Objection? {
-  require not members.is_empty()
-  require members.all(
-    member => member.recording.tally.timeouts == members[0].recording.tally.timeouts
-  )
+  require not members.is_empty(), range.allows(chosen)
+  require members.all(member => member.recording.tally.timeouts == tallied(members))
+  require tallied(members).has(chosen), tallied(members).has(current)
+
+  claim if fails {
+    any timeout in tallied(members) {
+      (range.allows(timeout) or timeout == current) and fleet_overflows(device, members, timeout)
+    }
+  }
+
+  claim if succeeds {
+    (result is not none) == any timeout in tallied(members) {
+      range.allows(timeout)
+        and 100 * fleet_spent(device, members, timeout) < 98 * fleet_spent(device, members, chosen)
+    }
+  }
+
+  claim if succeeds and result is some(found) {
+    tallied(members).has(found.rival.timeout) and range.allows(found.rival.timeout)
+  }
+
+  claim if succeeds and result is some(found) {
+    least = fleet_spent(device, members, found.rival.timeout)
+    every timeout in tallied(members) {
+      if range.allows(timeout) {
+        total = fleet_spent(device, members, timeout)
+        least < total or (least == total and timeout <= found.rival.timeout)
+      }
+    }
+  }
 
   tariff = Tariff.of(device) else fail Refusal.overflow
-  judge(fleet_bills(tariff, members, members[0].recording.tally.timeouts), range, chosen, current)
+  judge(fleet_bills(tariff, members, tallied(members)), range, chosen, current)
 }

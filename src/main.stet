@@ -125,6 +125,12 @@ fn Options.timeouts_to_tally(self) -> List<Time> { @candidates_or_defaults() + [
 type Unusable { message: Text }
 
 fn read_member(file: cli.FileOrDash, devices: Devices, timeouts: [Time]) -> Member {
+  claim if succeeds {
+    every timeout: Time {
+      result.recording.tally.timeouts.has(timeout) == timeouts.has(timeout)
+    }
+  }
+
   name = file.text()
   recording = read_recording(file, "{name}: ", timeouts) catch e {
     fail Unusable { message: "{e}" }
@@ -142,6 +148,10 @@ fn read_member(file: cli.FileOrDash, devices: Devices, timeouts: [Time]) -> Memb
 }
 
 fn read_fleet(options: Options) -> List<Member> {
+  claim if succeeds {
+    result.size == options.files.size and every member in result { is_tallied_for(options, member) }
+  }
+
   timeouts = options.timeouts_to_tally()
   var members = List<Member>()
   for index, file in options.files {
@@ -374,7 +384,47 @@ fn advise_fleet(options: Options, members: [Member]) -> FleetAdvice {
   fleet.advise(options.device(), models, options.range(), candidates, options.current)
 }
 
+spec fn fleet_recorded_cost(options: Options, members: [Member], timeout: Time) -> Int {
+  hindsight.fleet_spent(device_of(options), members, timeout)
+}
+
+spec fn is_tallied_for(options: Options, member: Member) -> Bool {
+  every timeout: Time {
+    member.recording.tally.timeouts.has(timeout)
+      == (is_candidate(options, timeout) or timeout == options.current)
+  }
+}
+
 fn cross_check_fleet(options: Options, members: [Member], chosen: Time) -> Objection? {
+  proved require not members.is_empty() and is_tallied_for(options, members[0])
+
+  claim if fails {
+    any timeout: Time {
+      (is_rival(options, timeout) or timeout == options.current)
+        and hindsight.fleet_overflows(device_of(options), members, timeout)
+    }
+  }
+
+  // There's an objection exactly when a rival would have saved the fleet more than 2%.
+  claim if succeeds {
+    (result is not none) == any timeout: Time {
+      is_rival(options, timeout)
+        and 100 * fleet_recorded_cost(options, members, timeout)
+          < 98 * fleet_recorded_cost(options, members, chosen)
+    }
+  }
+
+  // It names a rival, and no other is cheaper, or longer and just as cheap.
+  claim if succeeds and result is some(objection) {
+    least = fleet_recorded_cost(options, members, objection.rival.timeout)
+    is_rival(options, objection.rival.timeout) and every timeout: Time {
+      if is_rival(options, timeout) {
+        total = fleet_recorded_cost(options, members, timeout)
+        least < total or (least == total and timeout <= objection.rival.timeout)
+      }
+    }
+  }
+
   hindsight.fleet_objection(options.device(), members, options.range(), chosen, options.current)
 }
 
@@ -454,6 +504,8 @@ fn run_for_one(options: Options) -> u8 {
 }
 
 fn run_for_fleet(options: Options) -> u8 {
+  proved require options.files.size >= 2
+
   members = read_fleet(options) catch e { return stop(:no_report, e.message) }
   warn_of_left_out_candidates(options)
   advice = advise_fleet(options, members) catch e { return stop(:no_report, "{e.message}") }
