@@ -175,6 +175,50 @@ pub spec fn fleet_spent(device: Device, members: [Member], timeout: Time) -> Int
   members.sum(member => spent_in(common_length(members), device, member, timeout))
 }
 
+proof fn length_is_a_factor(members: [Member], at: Int) {
+  require 0 <= at < members.size
+  claim common_length(members) == common_length(members.without(at)) * length_of(members[at])
+
+  if at < members.size - 1 {
+    length_is_a_factor(members[..members.size - 1], at)
+    prove identical(
+      members.without(at)[..members.size - 2],
+      members[..members.size - 1].without(at),
+    )
+  }
+}
+
+proof fn common_length_ignores_order(members: [Member], reordered: [Member]) {
+  require is_permutation(members, reordered)
+  claim common_length(members) == common_length(reordered)
+
+  permutation_size(members, reordered)
+  if members.last() is some(last) {
+    permutation_has_same_items(members, reordered)
+    at = reordered.find_where(member => identical(member, last)) else 0
+    prove identical(reordered[at], last)
+    length_is_a_factor(reordered, at)
+    common_length_ignores_order(members[..members.size - 1], reordered.without(at))
+  }
+}
+
+pub proof fn fleet_spent_ignores_order(
+  device: Device,
+  members: [Member],
+  reordered: [Member],
+  timeout: Time,
+) {
+  require is_permutation(members, reordered)
+  claim fleet_spent(device, members, timeout) == fleet_spent(device, reordered, timeout)
+
+  common_length_ignores_order(members, reordered)
+  permutation_sum(
+    members,
+    reordered,
+    member => spent_in(common_length(members), device, member, timeout),
+  )
+}
+
 fn common_micros(members: [Member]) -> Integer {
   claim result.value() == common_length(members)
 

@@ -125,6 +125,17 @@ fn Options.timeouts_to_tally(self) -> List<Time> { @candidates_or_defaults() + [
 type Unusable { message: Text }
 
 fn read_member(file: cli.FileOrDash, devices: Devices, timeouts: [Time]) -> Member {
+  claim before read_recording(read, _, _) { read == file }
+  claim if succeeds {
+    result.devices == devices
+      and last read_recording returned read
+      and identical(read, result.recording)
+  }
+
+  // It's refused only if it can't be read, or covers no time.
+  claim every read_recording(_, _, _) returned read { fails == (read.histogram.gaps.sum() == 0) }
+  claim read_recording called
+
   claim if succeeds {
     every timeout: Time {
       result.recording.tally.timeouts.has(timeout) == timeouts.has(timeout)
@@ -148,6 +159,24 @@ fn read_member(file: cli.FileOrDash, devices: Devices, timeouts: [Time]) -> Memb
 }
 
 fn read_fleet(options: Options) -> List<Member> {
+  claim fails == (read_member failed _)
+
+  // Each file is read once, in order, with the devices that were given for it, and is kept there.
+  claim before read_member(file, devices, _) {
+    index = read_member.calls.size
+    options.files.get(index) == file and devices == (options.devices.get(index) else 1)
+  }
+
+  claim if succeeds {
+    every index, member in result {
+      any read_member(file, devices, _) returned read {
+        file == options.files[index]
+          and devices == (options.devices.get(index) else 1)
+          and identical(read, member)
+      }
+    }
+  }
+
   claim if succeeds {
     result.size == options.files.size and every member in result { is_tallied_for(options, member) }
   }
@@ -505,6 +534,49 @@ fn run_for_one(options: Options) -> u8 {
 
 fn run_for_fleet(options: Options) -> u8 {
   proved require options.files.size >= 2
+
+  // Each step gets what the one before gave, as for one recording.
+  claim before read_fleet(given) { identical(given, options) }
+  claim before advise_fleet(given, members) {
+    identical(given, options) and last read_fleet returned read and identical(read, members)
+  }
+
+  claim before cross_check_fleet(given, members, chosen) {
+    identical(given, options) and any advise_fleet(_, advised) returned advice {
+      identical(advised, members) and chosen == advice.choice.best.timeout
+    }
+  }
+
+  claim before report.for_fleet(members, advice, range, objection) {
+    range == options.range()
+      and last read_fleet returned read
+      and identical(read, members)
+      and last advise_fleet returned given
+      and identical(given, advice)
+      and last cross_check_fleet returned found
+      and identical(found, objection)
+  }
+
+  claim before io.write_stdout(printed) {
+    any report.for_fleet(_, _, _, _) returned text { printed == text.bytes }
+  }
+
+  claim never uses Stdout except [io.write_stdout]
+
+  // No step is left out, unless one before it failed.
+  claim read_fleet called
+  claim after read_fleet(_) returned _ { advise_fleet called }
+  claim after advise_fleet(_, _) returned _ { cross_check_fleet called }
+  claim after cross_check_fleet(_, _, _) returned _ { io.write_stdout called }
+
+  // Exit codes 0 and 1 mean that the report was written, and 1 that some line was skipped.
+  claim every read_fleet(_) returned members {
+    if result <= 1 {
+      (result == 1) == any member in members { member.recording.skipped > 0 }
+    }
+  }
+
+  claim (result <= 1) == (io.write_stdout returned _)
 
   members = read_fleet(options) catch e { return stop(:no_report, e.message) }
   warn_of_left_out_candidates(options)
