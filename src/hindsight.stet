@@ -192,9 +192,7 @@ proof fn common_length_ignores_order(members: [Member], reordered: [Member]) {
   require is_permutation(members, reordered)
   claim common_length(members) == common_length(reordered)
 
-  permutation_size(members, reordered)
   if members.last() is some(last) {
-    permutation_has_same_items(members, reordered)
     at = reordered.find_where(member => identical(member, last)) else 0
     prove identical(reordered[at], last)
     length_is_a_factor(reordered, at)
@@ -223,9 +221,7 @@ fn common_micros(members: [Member]) -> Integer {
   claim result.value() == common_length(members)
 
   var product = Integer.from_int(1)
-  for index, member in members {
-    invariant product.value() == common_length(members[..index])
-
+  for member in members {
     product = product.mul(Integer.from_i128(member.recording.tally.micros()))
   }
 
