@@ -40,3 +40,23 @@ awk 'BEGIN { for (gap = 0.49; gap < 9.22e18; gap *= 1.001) printf "%.0f\n", gap 
 expect_line '^Read [0-9,]* gaps into [0-9]* buckets\.$'
 expect_line '^Warning: .* poor fit'
 expect_line '^Chosen:  '
+
+# A fleet of 300 recordings, each of another length, and five million gaps on standard input. That
+# one stands for nearly all the devices, so the fleet gets its timeout.
+awk 'BEGIN {
+  for (unit = 1; unit <= 300; unit++) {
+    for (i = 0.5; i < 100; i++) printf "%d\n", -1000 * unit * log(i / 100) > ("unit" unit)
+    close("unit" unit)
+  }
+}'
+set -- - --devices 1000000000
+for file in unit*; do set -- "$@" "$file" --devices 1; done
+awk 'function spread(count, mean) {
+  for (i = 0.5; i < count; i++) printf "%d\n", -mean * log(i / count)
+} BEGIN { spread(4500000, 4500); spread(500000, 250000) }' \
+  | sleepfit --min-timeout 1ms --max-timeout 2s "$@" > out
+expect_line '^Read 5,000,000 gaps'
+expect_line '^  1,000,000,000 .* 20ms .*  -$'
+expect_line ' 2s .*  unit1$'
+expect_line ' 1ms .*  unit300$'
+expect_line '^Chosen:  20ms costs .* uJ per second\.$'

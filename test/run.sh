@@ -31,11 +31,20 @@ expect_text err 'skipped line 2: the gap is negative'
 expect_exit 2 sleepfit missing
 expect_text err 'no such file or folder'
 
+mkdir folder
+expect_exit 2 sleepfit gaps folder
+expect_text err 'sleepfit: gaps: skipped line 2: the gap is negative'
+expect_text err '"folder": '
+
 if [ -w /dev/full ]; then
-  to_full_disk() { sleepfit gaps > /dev/full; }
+  to_full_disk() { sleepfit gaps "$@" > /dev/full; }
   expect_exit 3 to_full_disk
+  expect_text err 'the report is incomplete'
+  expect_exit 3 to_full_disk gaps
   expect_text err 'the report is incomplete'
 fi
 
 expect_exit 0 "$PROGRAM" --help
 expect_text out usage
+expect_text out 'Several recordings are a fleet.'
+expect_text out '--devices N'
