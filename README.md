@@ -1,6 +1,6 @@
 # sleepfit
 
-Picks the timeout after which a battery device should enter deep sleep. It buckets a recording of idle gaps, fits a mixture of exponentials by gradient descent, and chooses the candidate timeout with the lowest expected energy.
+Picks the timeout after which a battery device should enter deep sleep. It buckets a recording of idle gaps, fits a mixture of exponentials by gradient descent, and chooses the candidate timeout with the lowest expected energy. Given several recordings, it picks one timeout for the whole fleet.
 
 ## Running it
 Build it with `stet release -o out/sleepfit`. A recording has one gap on each line, in whole microseconds, and comes from a file or standard input. This makes one up, with bursts and pauses:
@@ -57,8 +57,44 @@ The warning changes neither the choice nor the exit code. On a hundred gaps or f
 |-|-|
 | 0 | The report is complete. |
 | 1 | The report is complete, but negative or unreadable lines were skipped. Standard error lists them. |
-| 2 | There's no report, because of a bad option, an unreadable file, no gaps or allowed candidates, or a cost that overflows. |
+| 2 | There's no report, because of a bad option, an unreadable file, no gaps or allowed candidates, a fleet's recording whose gaps are all 0, or a cost that overflows. |
 | 3 | The report couldn't be written. |
+
+## Fleets
+If one firmware ships to busy and quiet devices, don't join their recordings, since a quiet device's gaps cover far more time than as many of a busy one's. Name each recording instead. One of them may be `-`, for standard input. `--devices` says how many devices a recording stands for, from 1 to 1,000,000,000. Give it once for each recording, in the same order, or leave it out for 1 each.
+
+```sh
+out/sleepfit busy.txt quiet.txt --devices 9000 --devices 1000 \
+  --idle-power 10.5 --sleep-power 0.5 --transition-energy 400 --wake-latency 2ms \
+  --latency-price 50 --min-timeout 5ms --max-timeout 150ms --current 20ms \
+  --candidate 5ms --candidate 20ms --candidate 80ms --candidate 150ms
+```
+The report shows each recording's own fit, and then:
+```text
+Expected cost for the fleet, in uJ per second for each device
+  timeout  idle  sleep  transition  latency  total
+      5ms  1202  442.8        8106     2027  11778
+     20ms  3494  333.6        4038     1010   8875  <- current
+     80ms  5899  219.1       528.8    132.2   6779  <- chosen
+    150ms  6578  186.8       298.2    74.54   7137
+
+Expected cost for each recording, in uJ per second
+  devices  sleeps  chosen  current  own timeout  own cost  recording
+    9,000   5.02%    7429     9780         80ms      7429  busy.txt
+    1,000  68.13%   928.5    735.0          5ms     691.7  quiet.txt
+
+Chosen:  80ms costs 6779 uJ per second.
+Current: 20ms costs 8875 uJ per second.
+Changing to 80ms saves 2096 uJ per second (23.62%).
+```
+
+A recording's *cost per second* is its expected cost per gap, divided by its fitted mean gap. The *fleet's cost* is the mean of those, weighted by devices, and the allowed candidate for which that's least is chosen.
+
+The second table shows who pays for the compromise. `sleeps` is the chance of sleeping under the chosen timeout, and `own timeout` is the one that the recording would get alone. Here the quiet devices spend 928.5 uJ per second, and could have spent 691.7.
+
+The check against the recorded gaps is made once, for the fleet. There a recording's cost per second is what all its gaps would have cost, divided by their total length, and the fleet's is again the mean by devices.
+
+A message about a recording names it, as in `sleepfit: busy.txt: skipped line 3: the gap is negative`. There's no report if any recording can't be read, has no gaps, or has only gaps of 0. With just one recording, `--devices` changes nothing.
 
 ## What's proved
 The proofs cover every run that finishes. That the tool doesn't crash is only tested.
@@ -72,20 +108,28 @@ The proofs cover every run that finishes. That the tool doesn't crash is only te
 - Every mixture, and so the one after each step, has nonnegative weights that sum to one, to within 1e-14.
 - A descent never lowers the likelihood, as the program computes it. That it finds a good fit is only tested.
 
-**The choice,** in terms of the options that you gave. A cost here is what the program's formula gives for your device, under the mixture that it fitted to your recording. The formula is only tested.
+**The choice for one recording,** in terms of the options that you gave. A cost here is what the program's formula gives for your device, under the mixture that it fitted to your recording. The formula is only tested.
 - The chosen timeout is a candidate from `--min-timeout` to `--max-timeout`, and no other candidate in that range costs less. Of those that tie, it's the longest.
 - If you list no candidates and `--current` is allowed, the choice costs no more than it does.
 - The cost curve has the cost of every allowed candidate, and of nothing else.
 - Given some gaps, the choice is refused only if none of your candidates is allowed, or a cost overflows.
 - However short a wake latency is, the latency part of a cost isn't rounded to free. That's for prices from 1e-20 to 1e20, and a chance of sleeping of at least 1e-20. That the total includes it is only tested.
 
-**The check against the recording.** Recorded costs here are exact, and added up gap by gap from your options.
+**The choice for a fleet.** A cost here is what the program's formula gives for the fleet, which is only tested. So are the rows for each recording.
+- Each recording is read by itself, paired with the `--devices` in the same position, and fitted as if it were the only one. One that was read is refused exactly when its gaps cover no time.
+- The chosen timeout is a candidate from `--min-timeout` to `--max-timeout`, and no other candidate in that range costs the fleet less. Of those that tie, it's the longest.
+- If you list no candidates and `--current` is allowed, the choice costs the fleet no more than it does.
+- The cost curve has the fleet's cost for every allowed candidate, and for nothing else.
+- The choice is refused only if none of your candidates is allowed, or a cost overflows for the fleet or for one recording alone.
+
+**The check against the recorded gaps,** for one recording or a fleet. Recorded costs here are exact, and added up gap by gap from your options.
 - The check objects to the choice exactly when a rival would have saved more than 2% on the gaps that were read.
 - It names a rival, so never a timeout outside the allowed range, and no other rival costs less. Of those that tie, it's the longest.
 - It's refused only if the program finds that the recorded cost of a rival or of the current setting overflows. That it finds this just when it's so is only tested.
+- The recorded costs by which a fleet's timeouts are compared don't depend on the order of its recordings.
 
 **The output**
-- Once the options are accepted, the tool tries to write a report unless the recording can't be read or has no gaps, or the choice or the check is refused.
+- Once the options are accepted, the tool tries to write a report unless a recording can't be read or has no gaps, a fleet's recording covers no time, or the choice or the check is refused.
 - Apart from the help, all that's printed to standard output is the report that's made from that choice and that check. That its words and numbers match them, and that an objection is printed as the warning, is only tested.
 - Once the options are accepted, the exit code is 0 or 1 exactly when the report was written, and it's then 0 exactly when no line was skipped.
 
@@ -93,7 +137,9 @@ The proofs cover every run that finishes. That the tool doesn't crash is only te
 - That the fit is a good one. Tests recover known mixtures of one to six components, try the limit at which a component is added, check that no small change improves a fit, compare the search with a descent from the true mixture, and compare the gradient with finite differences. A descent can stop short of the best possible fit.
 - The cost formula. Its parts and its total are compared with a numerical integral, for generated devices and mixtures, and its total with a device that's simulated gap by gap. Where sleeping pays for every component or for none, tests check that rounding never tilts the curve the wrong way.
 - The figures in the warning about the recorded gaps. Generated runs of the whole command are compared with a model that prices every gap.
-- Parsing the options and the reason for refusing a time, the round numbers among the default candidates, the printed report and its warnings, and a recording of five million gaps. Generated devices and recordings, up to the largest values, each have to end in a report or a refusal.
+- A fleet's cost formula and its rows. For generated fleets, tests compare the cost with a plain sum, check that each second is spent idle or asleep, and compare each recording's fit and own timeout with a run on it alone.
+- That the order of the recordings changes no expected cost, to the last digit, and no line of the report. That `--devices` changes nothing for one recording.
+- Parsing the options and the reason for refusing a time, the round numbers among the default candidates, the printed report and its warnings, a recording of five million gaps, and a fleet of 301 recordings. Generated devices, recordings and fleets, up to the largest values, each have to end in a report or a refusal.
 
 ## What's checked on every run
 - That no step makes a weight negative. One that would is refused, and a shorter one is tried.
