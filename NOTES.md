@@ -1,28 +1,33 @@
 # Notes
 
 ## Open questions about the spec
-None.
+1. With `--step`, should I be told to keep a current setting that isn't a multiple of the step, if every moved candidate costs more? The ticket moves every candidate, but then I'd be told to change for the worse, against rule 6. So for now, if I list no candidates and the setting is allowed, it stays a candidate in just that case. It has a row, it's chosen, and the report says to keep it.
+2. Should a fleet's `own timeout` column show that setting too? For now it never does, since the ticket says that the column goes by the moved candidates, and the column tells me to change nothing. So `own cost` can be above `current`, and above `chosen` if the fleet keeps its setting.
 
 ## Rules that always hold
 1. Every gap lands in exactly one bucket, and the bucket counts add up to the number of gaps read.
 2. A negative or unreadable gap is reported and skipped. It never reaches a bucket, and never hides a good one.
 3. The mixture's weights are nonnegative and sum to one, after every step of the descent.
-4. The chosen timeout is one of the candidates, and the device allows it.
+4. The chosen timeout is one of the candidates, and the device allows it. With `--step`, the candidates are the moved ones, and the current setting where rule 6 needs it.
 5. No other allowed candidate has a lower expected cost under the fitted model. For a fleet, which is two or more recordings, that's the fleet's cost under the fitted models.
 6. Unless I list the candidates myself, I'm never told to leave an allowed setting for one that costs my device or my fleet more under the fitted models.
-7. The report warns exactly when a rival would have saved more than 2% of the chosen timeout's recorded cost, and it names the best one. The rivals are the allowed candidates, and the current setting if it's allowed. A fleet is checked once, by the fleet's recorded cost.
+7. The report warns exactly when a rival would have saved more than 2% of the chosen timeout's recorded cost, and it names the best one. The rivals are the allowed candidates, and the current setting as I gave it, if it's allowed. A fleet is checked once, by the fleet's recorded cost.
 8. That warning never names, as the cheaper timeout, one that the device doesn't allow.
 9. The check against the recording never changes the chosen timeout, or another line of the report.
 10. Memory doesn't grow with the number of gaps.
 11. Each recording of a fleet is fitted as if it were the only one.
 12. The order in which I name the recordings, with their devices, changes no figure, choice or warning.
 13. One recording gets the same report and messages, however many devices it stands for.
+14. With `--step`, any timeout that I'm told to change to is a multiple of the step.
 
 ## Other rules
 - The user gives the time that waking takes, as `--wake-latency`.
 - Idle and deep sleep are the only states that are priced. Serving a request costs the same whatever the timeout is, so it's left out.
 - `--transition-energy` covers entering sleep and waking again, and is paid once for each gap in which the device sleeps.
 - The user may list the candidates. Otherwise they're round numbers across the allowed range.
+- With `--step`, each candidate within the allowed range, listed or not, is moved to the nearest multiple of the step that's within the range, or the longer of two that are as near. A step of 0 is refused.
+- If no multiple of the step is within the range, there's no report, even if the current setting is allowed. As when no listed candidate is allowed, that's said after the recordings are read.
+- A current setting that isn't a multiple of the step is never chosen if a moved candidate costs just as little.
 - The mixture has as many components as the recording supports, up to six.
 - Blank lines are ignored without a message, and so is space around a number. A header, a fraction, a unit or a number of 2^63 or more makes a line unreadable, so it's skipped.
 - In the fit, a recorded gap of n microseconds stands for a time from n up to n + 1, so a gap of 0 is valid. In a recorded cost it's just n.
