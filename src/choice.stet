@@ -27,6 +27,28 @@ pub fn default_candidates(range: Range, current: Time) -> List<Time> {
   (found + [range.shortest, range.longest, current]).filter(timeout => range.allows(timeout))
 }
 
+// A device that's set in steps can only be given a multiple of this.
+pub type TimeStep = Duration where it > 0s, "can't be 0"
+
+// The nearest multiple of the step that the range allows, or the longer of two that are as near.
+pub fn Range.nearest_multiple(self, step: TimeStep, timeout: Time) -> Time? {
+  require @allows(timeout)
+
+  // These are distances, since a sum that passed the longest Duration would be clamped.
+  down = timeout % step
+  up = step - down
+  fits_down = down <= timeout - @shortest
+  fits_up = up <= @longest - timeout
+  if fits_up and (up <= down or not fits_down) { return timeout + up }
+  if fits_down { timeout - down } else { none }
+}
+
+// Moves each allowed candidate to a multiple of the step, and leaves out the rest.
+pub fn in_steps(range: Range, step: TimeStep, candidates: [Time]) -> List<Time> {
+  allowed = candidates.filter(timeout => range.allows(timeout))
+  allowed.filter_map(timeout => range.nearest_multiple(step, timeout))
+}
+
 fn allowed_in_order(range: Range, candidates: [Time]) -> List<Time> {
   claim every timeout in result { candidates.has(timeout) and range.allows(timeout) }
   claim every timeout in candidates {

@@ -76,3 +76,38 @@ test "any range has a choice, which is no worse than an allowed setting" (
   expect range.allows(choice.best.timeout)
   if range.allows(current) { expect choice.best.total <= choice.current.total }
 }
+
+test "a candidate moves to the nearest multiple within the range, and a tie to the longer" {
+  range = Range { shortest: 11ms, longest: 49ms }
+  expect in_steps(range, 10ms, [12ms, 24_999us, 25ms, 30ms, 49ms]) == [20ms, 20ms, 30ms, 30ms, 40ms]
+  expect in_steps(Range { shortest: 0s, longest: 1s }, 10ms, [4ms, 5ms]) == [0s, 10ms]
+}
+
+test "a candidate outside the range isn't moved into it, and a range may have no multiple" {
+  expect in_steps(Range { shortest: 11ms, longest: 49ms }, 10ms, [10ms, 50ms]).is_empty()
+  expect in_steps(Range { shortest: 11ms, longest: 19ms }, 10ms, [11ms, 15ms, 19ms]).is_empty()
+}
+
+test "a multiple beyond the longest time there is doesn't count" {
+  longest = (1 << 60) * 1us
+  range = Range { shortest: 0s, longest }
+  expect range.nearest_multiple(10us, longest) == longest - 6us
+  expect range.nearest_multiple(longest, longest / 2) == longest
+  expect range.nearest_multiple(longest - 1us, longest) == longest - 1us
+}
+
+test "in every small range, moving agrees with trying each multiple" {
+  for step in 1..=9 {
+    for shortest in 0..=20 {
+      for longest in shortest..=20 {
+        range = Range { shortest: shortest * 1us, longest: longest * 1us }
+        multiples =
+          List.filled_by(21, count => count * step).filter(micros => shortest <= micros <= longest)
+        for timeout in shortest..=longest {
+          nearest = multiples.min_by(micros => ((micros - timeout).abs(), -micros))
+          expect range.nearest_multiple(step * 1us, timeout * 1us)?.micros() == nearest
+        }
+      }
+    }
+  }
+}
