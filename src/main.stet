@@ -3,7 +3,7 @@ import cli
 import io
 import system
 import time
-import ./choice { Choice, Range, Refusal }
+import ./choice { Choice, Range, Refusal, TimeStep }
 import ./energy { Amount, Cost, Device, Time }
 import ./fitting
 import ./fleet { Devices, FleetAdvice, Member, Model }
@@ -30,6 +30,7 @@ data Options {
   max_timeout: Time,          // longest timeout that the device allows
   current: Time,              // the timeout that it uses now
   candidates: List<Time>,     // a timeout to try, in place of round numbers across the range
+  step: TimeStep?,            // move each candidate to the nearest multiple of this in the range
 }
   where min_timeout <= max_timeout, "--min-timeout is above --max-timeout",
     devices.is_empty() or devices.size == max(files.size, 1),
@@ -119,8 +120,13 @@ fn Options.candidates_or_defaults(self) -> List<Time> {
   if @candidates.is_empty() { choice.default_candidates(@range(), @current) } else { @candidates }
 }
 
+fn Options.candidates_to_price(self) -> List<Time> {
+  step = @step else return @candidates_or_defaults()
+  choice.in_steps(@range(), step, @candidates_or_defaults())
+}
+
 // The current setting is tried on the recorded gaps even if it isn't a candidate.
-fn Options.timeouts_to_tally(self) -> List<Time> { @candidates_or_defaults() + [@current] }
+fn Options.timeouts_to_tally(self) -> List<Time> { @candidates_to_price() + [@current] }
 
 type Unusable { message: Text }
 
@@ -291,7 +297,7 @@ fn advise(options: Options, recording: Recording) -> Advice {
     result.choice.best.total <= result.choice.current.total
   }
 
-  candidates = options.candidates_or_defaults()
+  candidates = options.candidates_to_price()
   mixture = fitting.fit(recording.histogram.occupied())
   Advice {
     mixture,
@@ -408,7 +414,7 @@ fn advise_fleet(options: Options, members: [Member]) -> FleetAdvice {
     result.choice.best.total <= result.choice.current.total
   }
 
-  candidates = options.candidates_or_defaults()
+  candidates = options.candidates_to_price()
   models = members.map(member => member.model())
   fleet.advise(options.device(), models, options.range(), candidates, options.current)
 }

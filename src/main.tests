@@ -442,6 +442,7 @@ fn options_from(amounts: [FiniteAmount; 4], times: [Time; 4]) -> Options {
     max_timeout: max(times[1], times[2]),
     current: times[3],
     candidates: [],
+    step: none,
   }
 }
 
@@ -929,4 +930,189 @@ test "any device and fleet get a report, unless the costs overflow" (
   text = report.for_fleet(members, advice, options.range(), objection)
   expect text.contains("\nChosen:  {units.exact_time(advice.choice.best.timeout)} ")
   expect not text.contains("NaN") and not text.contains("Infinity")
+}
+
+// What follows the fit of one recording.
+fn priced_part(run: CommandResult) -> Text {
+  rest = run.stdout.cut_text("per gap, in uJ\n").1 else panic("there's no report")
+  "{rest}"
+}
+
+fn bursts_and_pauses() -> Text { bursts(200, 2600.0) + bursts(20, 500_000.0) }
+
+test "with a step, the round numbers are moved, and those that meet share a row" with scenarios {
+  timeouts = "--min-timeout 10ms --max-timeout 100ms --current 100ms"
+  with_tool(() => {
+    expect sleepfit(timeouts, bursts_and_pauses()).stdout.contains("\nChosen:  15ms ")
+    expect sleepfit("{timeouts} --step 10ms", bursts_and_pauses()) == CommandResult {
+      stdout: """
+        Read 220 gaps into 103 buckets.
+
+        Fitted components
+           weight  mean gap  rate (1/s)
+           0.9104   2.619ms       381.8
+          0.08962   495.2ms       2.019
+        The fit's largest error in the chance of sleeping is 0.41%.
+
+        Expected cost per gap, in uJ
+          timeout  sleeps   idle  sleep  transition  latency  total
+             10ms  10.78%  33.80  21.77       43.13    10.78  109.5
+             20ms   8.65%  43.47  21.31       34.60    8.651  108.0  <- chosen
+             30ms   8.44%  52.43  20.89       33.74    8.436  115.5
+             40ms   8.27%  61.20  20.47       33.07    8.266  123.0
+             50ms   8.10%  69.79  20.06       32.40    8.101  130.4
+             60ms   7.94%  78.21  19.66       31.76    7.939  137.6
+             80ms   7.62%  94.55  18.88       30.50    7.625  151.6
+            100ms   7.32%  110.2  18.13       29.29    7.323  165.0  <- current
+
+        Chosen:  20ms costs 108.0 uJ per gap, and sleeps in 8.65% of gaps.
+        Current: 100ms costs 165.0 uJ per gap, and sleeps in 7.32% of gaps.
+        Changing to 20ms saves 56.95 uJ per gap (34.52%).
+
+        """,
+    }
+  })
+}
+
+test "listed candidates are moved too, unless they're outside the range" with scenarios {
+  timeouts = "--min-timeout 5ms --max-timeout 100ms --current 95ms --candidate 14.999ms"
+    + " --candidate 25ms --candidate 34ms --candidate 44.999ms --candidate 200ms"
+  with_tool(() => {
+    run = sleepfit("{timeouts} --step 10ms", bursts_and_pauses())
+    expect run.exit_code == 0
+      and run.stderr
+        == "sleepfit: left out the candidate 200ms, which is outside the allowed range\n"
+    expect priced_part(run) == """
+        timeout  sleeps   idle  sleep  transition  latency  total
+           10ms  10.78%  33.80  21.77       43.13    10.78  109.5  <- chosen
+           30ms   8.44%  52.43  20.89       33.74    8.436  115.5
+           40ms   8.27%  61.20  20.47       33.07    8.266  123.0
+
+      Chosen:  10ms costs 109.5 uJ per gap, and sleeps in 10.78% of gaps.
+      Current: 95ms costs 161.7 uJ per gap, and sleeps in 7.40% of gaps.
+      Changing to 10ms saves 52.19 uJ per gap (32.28%).
+
+      """
+  })
+}
+
+test "the range's ends move inward, and the current setting is priced as given" with scenarios {
+  timeouts = "--min-timeout 11ms --max-timeout 49ms --current 125ms --step 10ms"
+  with_tool(() => {
+    run = sleepfit(timeouts, bursts_and_pauses())
+    expect run.exit_code == 0 and run.stderr == ""
+    expect priced_part(run) == """
+        timeout  sleeps   idle  sleep  transition  latency  total
+           20ms   8.65%  43.47  21.31       34.60    8.651  108.0  <- chosen
+           30ms   8.44%  52.43  20.89       33.74    8.436  115.5
+           40ms   8.27%  61.20  20.47       33.07    8.266  123.0
+
+      Chosen:  20ms costs 108.0 uJ per gap, and sleeps in 8.65% of gaps.
+      Current: 125ms costs 181.0 uJ per gap, and sleeps in 6.96% of gaps.
+      The current timeout is outside the allowed range.
+      Changing to 20ms saves 73.00 uJ per gap (40.32%).
+
+      """
+  })
+}
+
+test "0 is a multiple of any step" with scenarios {
+  timeouts = "--min-timeout 0us --max-timeout 20ms --current 15ms --step 3.75ms"
+  with_tool(() => {
+    run = sleepfit(timeouts, bursts(60, 2e6))
+    expect run.exit_code == 0 and run.stderr == ""
+    expect priced_part(run) == """
+        timeout   sleeps   idle  sleep  transition  latency  total
+            0us  100.00%      0  995.6       400.0    100.0   1496  <- chosen
+         3.75ms   99.81%  39.34  993.7       399.2    99.81   1532
+          7.5ms   99.62%  78.60  991.8       398.5    99.62   1569
+        11.25ms   99.44%  117.8  989.9       397.7    99.44   1605
+           15ms   99.25%  156.9  988.1       397.0    99.25   1641  <- current
+        18.75ms   99.06%  196.0  986.2       396.3    99.06   1677
+
+      Chosen:  0us costs 1496 uJ per gap, and sleeps in 100.00% of gaps.
+      Current: 15ms costs 1641 uJ per gap, and sleeps in 99.25% of gaps.
+      Changing to 0us saves 145.7 uJ per gap (8.88%).
+
+      """
+  })
+}
+
+test "the check against the recorded gaps goes by the moved candidates" with scenarios {
+  timeouts = "--min-timeout 7ms --max-timeout 140ms --current 140ms --step 7ms"
+  with_tool(() => {
+    run = sleepfit(timeouts, bursts(180, 1500.0) + bursts(8, 900_000.0) + "52000\n".repeat(14))
+    expect run.exit_code == 0 and run.stderr == ""
+    expect priced_part(run) == """
+        timeout  sleeps   idle  sleep  transition  latency  total
+            7ms  11.95%  21.87  18.35       47.81    11.95  99.98
+           14ms  10.21%  29.85  17.97       40.84    10.21  98.86  <- chosen
+           21ms   9.28%  37.01  17.63       37.11    9.277  101.0
+           28ms   8.47%  43.52  17.32       33.89    8.472  103.2
+           42ms   7.16%  54.97  16.77       28.66    7.164  107.6
+           49ms   6.63%  60.04  16.53       26.54    6.634  109.7
+           63ms   5.77%  69.12  16.10       23.08    5.770  114.1
+           77ms   5.11%  77.10  15.72       20.45    5.111  118.4
+           98ms   4.40%  87.54  15.22       17.60    4.399  124.8
+          119ms   3.91%  96.67  14.78       15.66    3.914  131.0
+          140ms   3.58%  104.9  14.39       14.30    3.576  137.2  <- current
+
+      Chosen:  14ms costs 98.86 uJ per gap, and sleeps in 10.21% of gaps.
+      Current: 140ms costs 137.2 uJ per gap, and sleeps in 3.58% of gaps.
+      Changing to 14ms saves 38.31 uJ per gap (27.93%).
+      Warning: on the recorded gaps themselves, 7ms costs 2.70% less than the chosen timeout.
+      There 7ms costs 99.80 uJ per gap, the chosen 102.6, and the current 137.6.
+
+      """
+  })
+}
+
+test "a fleet's choice and its own timeouts go by the moved candidates" with scenarios {
+  timeouts = "--min-timeout 25ms --max-timeout 200ms --current 200ms --step 25ms"
+  with_tool(() => {
+    write_file("busy.txt", bursts(200, 9000.0) + bursts(20, 250_000.0))
+    write_file("quiet.txt", bursts(60, 2e6))
+    run = sleepfit("busy.txt quiet.txt --devices 900 --devices 100 {timeouts}")
+    expect run.exit_code == 0 and run.stderr == ""
+    expect fleet_part(run) == """
+        timeout  idle  sleep  transition  latency  total
+           25ms  3066  354.0        1662    415.4   5497
+           50ms  3835  317.4       941.6    235.4   5330  <- chosen
+           75ms  4407  290.2       816.8    204.2   5718
+          100ms  4915  265.9       736.6    184.1   6102
+          125ms  5375  244.0       666.2    166.6   6452
+          150ms  5791  224.2       602.8    150.7   6769
+          200ms  6509  190.1       493.9    123.5   7316  <- current
+
+      Expected cost for each recording, in uJ per second
+        devices  sleeps  chosen  current  own timeout  own cost  recording
+            900   7.79%    5812     7942         50ms      5812  busy.txt
+            100  97.52%   992.9     1683         25ms     872.8  quiet.txt
+
+      Chosen:  50ms costs 5330 uJ per second.
+      Current: 200ms costs 7316 uJ per second.
+      Changing to 50ms saves 1986 uJ per second (27.15%).
+
+      """
+  })
+}
+
+test "there's no report if no multiple of the step is within the range" with scenarios {
+  timeouts = "--min-timeout 11ms --max-timeout 19ms --step 10ms"
+  rest = each("--current 100ms", "--current 15ms", "--candidate 15ms", "--current 15ms - gaps")
+  with_tool(() => {
+    expect sleepfit("{timeouts} {rest}", input: "1000\n2000\n300000\n")
+      == refusal("no candidate is within the allowed range")
+  })
+}
+
+// Reading the file would fail with another message.
+test "a step of 0 is refused before anything is read" with scenarios {
+  with_tool(() => {
+    expect time_options().has("--step")
+    for arguments in ["--step 0us", "missing --step 0s", "missing gaps --step=0.0ms"] {
+      expect sleepfit(arguments, input: "1000\n2000\n300000\n")
+        == refusal("--step: can't be 0 (see --help)")
+    }
+  })
 }
