@@ -90,6 +90,8 @@ pub table Refusal | message: LogLine {
 // `curve` has the cost of each allowed candidate, shortest first.
 pub data Choice { curve: List<Cost>, best: Cost, current: Cost }
 
+pub fn Choice.costs_more_than_current(self) -> Bool { @best.total > @current.total }
+
 pub fn choose(
   device: Device,
   mixture: Mixture,

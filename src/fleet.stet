@@ -133,8 +133,8 @@ fn choose(
   found
 }
 
-// What the choice means for one recording's devices, per second. `own` is for the timeout that the
-// recording would get alone.
+// What the choice means for one recording's devices, per second. `own` is for the candidate that
+// suits the recording best.
 pub data Stake { chosen: Cost, current: Cost, own: Cost }
 
 // The models and the stakes are in the order of the members.
@@ -144,12 +144,14 @@ pub fn Member.model(self) -> Model {
   Model { devices: @devices, mixture: fitting.fit(@recording.histogram.occupied()) }
 }
 
+// With `may_keep_current`, the fleet keeps its setting if that's cheaper than every candidate.
 pub fn advise(
   device: Device,
   models: [Model],
   range: Range,
   candidates: [Time],
   current: Time,
+  may_keep_current: Bool,
 ) -> FleetAdvice {
   claim fails Refusal.none_allowed == not candidates.any(timeout => range.allows(timeout))
 
@@ -165,7 +167,11 @@ pub fn advise(
       and is_curve(result.choice.curve, device, models, range, candidates)
   }
 
-  found = choose(device, models, range, candidates, current)
+  var found = choose(device, models, range, candidates, current)
+  if may_keep_current and found.costs_more_than_current() {
+    found = choose(device, models, range, candidates + [current], current)
+  }
+
   var stakes = List<Stake>()
   for model in models {
     alone = choice.choose(device, model.mixture, range, candidates, current)

@@ -101,8 +101,8 @@ type Recordings = List<(Devices, u32, u16)> where 2 <= it.size <= 3
 
 test "no recording does better under the fleet's timeout than under its own" (drawn: Recordings) {
   members = drawn.map(((devices, long, short)) => member_of(devices, [], [Int(long) + 1, short]))
-  advice =
-    advise(sensor, members.map(member => member.model()), wide, default_candidates(wide, 1s), 1s)
+  models = members.map(member => member.model())
+  advice = advise(sensor, models, wide, default_candidates(wide, 1s), 1s, may_keep_current: true)
   for stake in advice.stakes {
     expect stake.chosen.timeout == advice.choice.best.timeout and stake.current.timeout == 1s
     expect stake.own.total <= stake.chosen.total and stake.own.total <= stake.current.total

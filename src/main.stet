@@ -125,6 +125,10 @@ fn Options.candidates_to_price(self) -> List<Time> {
   choice.in_steps(@range(), step, @candidates_or_defaults())
 }
 
+// A user who lists no candidates is never told to leave an allowed setting for a costlier one. A
+// step can move that setting out of the candidates, so it's put back if it beats them all.
+fn Options.may_keep_current(self) -> Bool { @candidates.is_empty() and @range().allows(@current) }
+
 // The current setting is tried on the recorded gaps even if it isn't a candidate.
 fn Options.timeouts_to_tally(self) -> List<Time> { @candidates_to_price() + [@current] }
 
@@ -297,12 +301,15 @@ fn advise(options: Options, recording: Recording) -> Advice {
     result.choice.best.total <= result.choice.current.total
   }
 
+  (device, range, current) = (options.device(), options.range(), options.current)
   candidates = options.candidates_to_price()
   mixture = fitting.fit(recording.histogram.occupied())
-  Advice {
-    mixture,
-    choice: choice.choose(options.device(), mixture, options.range(), candidates, options.current),
+  var found = choice.choose(device, mixture, range, candidates, current)
+  if options.may_keep_current() and found.costs_more_than_current() {
+    found = choice.choose(device, mixture, range, candidates + [current], current)
   }
+
+  Advice { mixture, choice: found }
 }
 
 spec fn is_rival(options: Options, timeout: Time) -> Bool {
@@ -416,7 +423,14 @@ fn advise_fleet(options: Options, members: [Member]) -> FleetAdvice {
 
   candidates = options.candidates_to_price()
   models = members.map(member => member.model())
-  fleet.advise(options.device(), models, options.range(), candidates, options.current)
+  fleet.advise(
+    options.device(),
+    models,
+    options.range(),
+    candidates,
+    options.current,
+    options.may_keep_current(),
+  )
 }
 
 spec fn fleet_recorded_cost(options: Options, members: [Member], timeout: Time) -> Int {

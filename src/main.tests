@@ -1116,3 +1116,79 @@ test "a step of 0 is refused before anything is read" with scenarios {
     }
   })
 }
+
+test "a setting between steps is kept if every moved candidate costs more" with scenarios {
+  timeouts = "--min-timeout 10ms --max-timeout 40ms --current 15ms --step 10ms"
+  with_tool(() => {
+    run = sleepfit(timeouts, bursts_and_pauses())
+    expect run.exit_code == 0 and run.stderr == ""
+    expect priced_part(run) == """
+        timeout  sleeps   idle  sleep  transition  latency  total
+           10ms  10.78%  33.80  21.77       43.13    10.78  109.5
+           15ms   8.99%  38.86  21.53       35.96    8.991  105.3  <- chosen, current
+           20ms   8.65%  43.47  21.31       34.60    8.651  108.0
+           30ms   8.44%  52.43  20.89       33.74    8.436  115.5
+           40ms   8.27%  61.20  20.47       33.07    8.266  123.0
+
+      Chosen:  15ms costs 105.3 uJ per gap, and sleeps in 8.99% of gaps.
+      Current: 15ms costs 105.3 uJ per gap, and sleeps in 8.99% of gaps.
+      Keep the current timeout.
+
+      """
+
+    // It isn't kept if the user lists the candidates, or if the device doesn't allow it.
+    for rest in ["--candidate 15ms", "--min-timeout 16ms"] {
+      expect ending(sleepfit("{timeouts} {rest}", bursts_and_pauses())).last()
+        == "Changing to 20ms adds 2.692 uJ per gap. No allowed candidate is as cheap as the current timeout."
+    }
+  })
+}
+
+test "a setting between steps is moved if a multiple is as cheap" with scenarios {
+  timeouts = "--min-timeout 10ms --max-timeout 75ms --current 73ms --step 10ms"
+  free = "--idle-power 0 --sleep-power 0 --transition-energy 0 --latency-price 0"
+  with_tool(() => {
+    run = sleepfit(timeouts, bursts_and_pauses())
+    expect run.stdout.contains("\n     70ms ") and not run.stdout.contains("<- current")
+    expect ending(run) == ["Changing to 20ms saves 38.68 uJ per gap (26.37%)."]
+    expect ending(sleepfit("{timeouts} {free}", bursts_and_pauses()))
+      == ["Changing to 70ms makes no difference to the cost."]
+  })
+}
+
+test "a setting between steps is still a rival on the recorded gaps" with scenarios {
+  timeouts = "--min-timeout 20ms --max-timeout 100ms --current 55ms --step 20ms"
+  with_tool(() => {
+    expect ending(sleepfit(timeouts, with_timer(50_000))) == [
+      "Changing to 20ms saves 15.74 uJ per gap (20.13%).",
+      "Warning: on the recorded gaps themselves, 55ms costs 15.53% less than the chosen timeout.",
+      "There 55ms costs 56.54 uJ per gap, the chosen 66.94, and the current 56.54.",
+    ]
+  })
+}
+
+test "a fleet keeps a cheaper setting between steps, and its own timeouts are multiples"
+    with scenarios {
+  timeouts = "--min-timeout 5ms --max-timeout 150ms --current 80ms --step 50ms"
+  with_recordings(() => {
+    run = sleepfit("busy.txt quiet.txt --devices 9000 --devices 1000 {timeouts}")
+    expect run.exit_code == 0 and run.stderr == ""
+    expect fleet_part(run) == """
+        timeout  idle  sleep  transition  latency  total
+           50ms  5283  248.4        1187    296.7   7015
+           80ms  5899  219.1       528.8    132.2   6779  <- chosen, current
+          100ms  6137  207.8       397.4    99.36   6842
+          150ms  6578  186.8       298.2    74.54   7137
+
+      Expected cost for each recording, in uJ per second
+        devices  sleeps  chosen  current  own timeout  own cost  recording
+          9,000   5.02%    7429     7429        100ms      7492  busy.txt
+          1,000  68.13%   928.5    928.5         50ms     832.2  quiet.txt
+
+      Chosen:  80ms costs 6779 uJ per second.
+      Current: 80ms costs 6779 uJ per second.
+      Keep the current timeout.
+
+      """
+  })
+}

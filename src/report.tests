@@ -81,7 +81,8 @@ test "the report prints the choice that was made, and every cost on the curve" (
 const wide = Range { shortest: 0s, longest: 1s }
 
 fn advice_for(members: [Member]) -> FleetAdvice {
-  fleet.advise(sensor, members.map(member => member.model()), wide, [1ms, 10ms, 100ms], 5ms)
+  models = members.map(member => member.model())
+  fleet.advise(sensor, models, wide, [1ms, 10ms, 100ms], 5ms, may_keep_current: false)
 }
 
 test "a fleet's tables have each cost on the curve, and a row for each recording" {
