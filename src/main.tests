@@ -429,7 +429,7 @@ test "the report warns exactly when going through the gaps finds a rival that sa
 // The command line takes no infinite amounts.
 type FiniteAmount = F64 where it >= 0.0 and it.is_finite()
 
-fn options_from(amounts: [FiniteAmount; 4], times: [Time; 4]) -> Options {
+fn options_from(amounts: [FiniteAmount; 4], times: [Time; 4], step: TimeStep?) -> Options {
   Options {
     files: [],
     devices: [],
@@ -442,24 +442,30 @@ fn options_from(amounts: [FiniteAmount; 4], times: [Time; 4]) -> Options {
     max_timeout: max(times[1], times[2]),
     current: times[3],
     candidates: [],
-    step: none,
+    step,
   }
 }
 
-test "any device and recording get a report, unless the costs overflow" (
+fn has_no_multiple(options: Options) -> Bool {
+  options.step is some(step) and options.max_timeout.round_down(step) < options.min_timeout
+}
+
+test "any device and recording get a report, unless the costs overflow or no multiple is allowed" (
   amounts: [FiniteAmount; 4],
   times: [Time; 4],
+  step: TimeStep,
   first: Gap,
   rest: List<Gap>,
 ) {
-  options = options_from(amounts, times)
+  options = options_from(amounts, times, each(none, some(step)))
   var recording = Recording(options.timeouts_to_tally())
   for gap in rest + [first] { _ = recording.add_line("{gap}") }
   (advice, objection) = {
     advised = advise(options, recording)
     (advised, cross_check(options, recording, advised.choice.best.timeout))
   } catch e {
-    expect e == Refusal.overflow and amounts.any(amount => amount > 1e290)
+    expect e == if has_no_multiple(options) { Refusal.none_allowed } else { Refusal.overflow }
+    expect has_no_multiple(options) or amounts.any(amount => amount > 1e290)
     return
   }
 
@@ -909,12 +915,13 @@ test "a fleet is warned exactly when going through its gaps finds a rival that s
 type PositiveGap = Int where it > 0
 type AnyFleet = List<(Devices, PositiveGap, List<Gap>)> where 2 <= it.size <= 3
 
-test "any device and fleet get a report, unless the costs overflow" (
+test "any device and fleet get a report, unless the costs overflow or no multiple is allowed" (
   amounts: [FiniteAmount; 4],
   times: [Time; 4],
+  step: TimeStep,
   recordings: AnyFleet,
 ) {
-  options = options_from(amounts, times)
+  options = options_from(amounts, times, each(none, some(step)))
   members = recordings.map(((devices, first, rest)) => {
     member_of(devices, options.timeouts_to_tally(), rest + [Gap(first)])
   })
@@ -923,7 +930,8 @@ test "any device and fleet get a report, unless the costs overflow" (
     advised = advise_fleet(options, members)
     (advised, cross_check_fleet(options, members, advised.choice.best.timeout))
   } catch e {
-    expect e == Refusal.overflow and amounts.any(amount => amount > 1e280)
+    expect e == if has_no_multiple(options) { Refusal.none_allowed } else { Refusal.overflow }
+    expect has_no_multiple(options) or amounts.any(amount => amount > 1e280)
     return
   }
 
@@ -1190,5 +1198,90 @@ test "a fleet keeps a cheaper setting between steps, and its own timeouts are mu
       Keep the current timeout.
 
       """
+  })
+}
+
+// The times are in milliseconds.
+type Millis = Int where 0 <= it <= 60
+type StepMillis = Int where 1 <= it <= 25
+
+data DrawnTimeouts {
+  ends: (Millis, Millis),
+  current: Millis,
+  step: StepMillis,
+  listed: List<Millis>,
+}
+
+fn as_candidates(timeouts: [Time]) -> Text {
+  timeouts.map(timeout => " --candidate {timeout}").join("")
+}
+
+// A slow model of a step, which tries every multiple for each candidate.
+fn moved_by_hand(range: Range, step: Duration, candidates: [Time]) -> List<Time> {
+  multiples = List.filled_by(range.longest / step + 1, count => Time(step * count))
+  allowed = multiples.filter(multiple => multiple >= range.shortest)
+  var moved = List<Time>()
+  for timeout in candidates {
+    if not (range.shortest <= timeout <= range.longest) { continue }
+    nearest = allowed.min_by(multiple => ((multiple - timeout).abs().micros(), -multiple.micros()))
+    if nearest is some(multiple) { moved.push(multiple) }
+  }
+
+  moved
+}
+
+// The lines of a report, without the rows for a fleet's recordings.
+fn without_stakes(run: CommandResult) -> List<Text> {
+  run.stdout.lines().filter(line => not line.ends_with(".txt")).map(line => "{line}")
+}
+
+fn own_timeouts(run: CommandResult) -> List<Text> {
+  rows = run.stdout.lines().filter(line => line.starts_with(" ") and line.ends_with(".txt"))
+  rows.map(row => "{row.words().list()[4]}")
+}
+
+test "a step gives the report for the moved candidates, unless that's a change for the worse" (
+  drawn: DrawnTimeouts,
+  recordings: DrawnFleet,
+) with scenarios {
+  (low, high) = drawn.ends
+  range = Range { shortest: min(low, high) * 1ms, longest: max(low, high) * 1ms }
+  (current, step) = (drawn.current * 1ms, drawn.step * 1ms)
+  listed = if each(true, false) { drawn.listed.map(millis => Time(millis * 1ms)) } else { [] }
+  given = if listed.is_empty() { choice.default_candidates(range, current) } else { listed }
+  moved = moved_by_hand(range, step, given)
+  left_out = listed.filter(timeout => not (range.shortest <= timeout <= range.longest))
+  files = each(
+    "pauses.txt",
+    "pauses.txt busy.txt",
+    fleet_arguments(recordings, [0]),
+    fleet_arguments(recordings, List.filled_by(recordings.size, index => index)),
+  )
+
+  common =
+    "{files} --min-timeout {range.shortest} --max-timeout {range.longest} --current {current}"
+  with_recordings(() => {
+    write_file("pauses.txt", bursts_and_pauses())
+    write_fleet(recordings)
+    run = sleepfit("{common} --step {step}{as_candidates(listed)}")
+    if moved.is_empty() {
+      expect run.exit_code == 2 and run.stdout == ""
+      expect run.stderr.lines()[left_out.size..]
+        == ["sleepfit: no candidate is within the allowed range"]
+      return
+    }
+
+    by_hand = sleepfit("{common}{as_candidates(moved + left_out)}")
+    expect by_hand.exit_code == 0
+    is_protected = listed.is_empty() and range.shortest <= current <= range.longest
+    if not (is_protected and by_hand.stdout.contains("is as cheap as the current timeout.")) {
+      expect run == by_hand
+      return
+    }
+
+    kept = sleepfit("{common}{as_candidates(moved + [current])}")
+    expect run.exit_code == 0 and run.stderr == "" and ending(run)[0] == "Keep the current timeout."
+    expect without_stakes(run) == without_stakes(kept)
+    expect own_timeouts(run) == own_timeouts(by_hand)
   })
 }
