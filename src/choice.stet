@@ -30,9 +30,29 @@ pub fn default_candidates(range: Range, current: Time) -> List<Time> {
 // A device that's set in steps can only be given a multiple of this.
 pub type TimeStep = Duration where it > 0s, "can't be 0"
 
+pub spec fn is_allowed_multiple(range: Range, step: TimeStep, timeout: Time) -> Bool {
+  range.shortest <= timeout <= range.longest and timeout.micros() % step.micros() == 0
+}
+
+spec fn distance(from: Time, to: Time) -> Int { (to.micros() - from.micros()).abs() }
+
 // The nearest multiple of the step that the range allows, or the longer of two that are as near.
 pub fn Range.nearest_multiple(self, step: TimeStep, timeout: Time) -> Time? {
   require @allows(timeout)
+
+  claim if result is none {
+    every other: Time { not is_allowed_multiple(self, step, other) }
+  }
+
+  claim if result is some(moved) { is_allowed_multiple(self, step, moved) }
+  claim if result is some(moved) {
+    every other: Time {
+      if is_allowed_multiple(self, step, other) {
+        distance(timeout, moved) < distance(timeout, other)
+          or (distance(timeout, moved) == distance(timeout, other) and other <= moved)
+      }
+    }
+  }
 
   // These are distances, since a sum that passed the longest Duration would be clamped.
   down = timeout % step
@@ -45,6 +65,17 @@ pub fn Range.nearest_multiple(self, step: TimeStep, timeout: Time) -> Time? {
 
 // Moves each allowed candidate to a multiple of the step, and leaves out the rest.
 pub fn in_steps(range: Range, step: TimeStep, candidates: [Time]) -> List<Time> {
+  claim every moved: Time {
+    result.has(moved) == any timeout in candidates {
+      range.allows(timeout) and range.nearest_multiple(step, timeout) == moved
+    }
+  }
+
+  claim every moved in result { is_allowed_multiple(range, step, moved) }
+  claim result.is_empty()
+    == (not candidates.any(timeout => range.allows(timeout))
+      or every other: Time { not is_allowed_multiple(range, step, other) })
+
   allowed = candidates.filter(timeout => range.allows(timeout))
   allowed.filter_map(timeout => range.nearest_multiple(step, timeout))
 }
