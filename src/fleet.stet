@@ -73,6 +73,20 @@ spec fn is_cheapest(
   }
 }
 
+spec fn beats_all(
+  current: Time,
+  device: Device,
+  models: [Model],
+  range: Range,
+  candidates: [Time],
+) -> Bool {
+  every timeout in candidates {
+    if range.allows(timeout) {
+      expected_cost(device, models, current).total < expected_cost(device, models, timeout).total
+    }
+  }
+}
+
 // It has the cost of each allowed candidate, and nothing else.
 spec fn is_curve(
   curve: [Cost],
@@ -106,6 +120,19 @@ spec fn overflows(
   }
 }
 
+// The choice is allowed, and both it and the current setting are priced for the fleet.
+spec fn is_priced(
+  found: Choice,
+  device: Device,
+  models: [Model],
+  range: Range,
+  current: Time,
+) -> Bool {
+  range.allows(found.best.timeout)
+    and identical(found.best, expected_cost(device, models, found.best.timeout))
+    and identical(found.current, expected_cost(device, models, current))
+}
+
 fn choose(
   device: Device,
   models: [Model],
@@ -115,6 +142,10 @@ fn choose(
 ) -> Choice {
   claim fails Refusal.none_allowed == not candidates.any(timeout => range.allows(timeout))
   claim if fails Refusal.overflow { overflows(device, models, range, candidates, current) }
+
+  claim if succeeds {
+    candidates.has(result.best.timeout) and is_priced(result, device, models, range, current)
+  }
 
   claim if succeeds { is_cheapest(result.best, device, models, range, candidates) }
   claim if succeeds { is_curve(result.curve, device, models, range, candidates) }
@@ -157,20 +188,44 @@ pub fn advise(
 
   // Otherwise it's refused only if a cost overflows, for the fleet or for one recording alone.
   claim if fails Refusal.overflow {
-    overflows(device, models, range, candidates, current) or any model in models {
-      choice.choose(device, model.mixture, range, candidates, current) fails Refusal.overflow
-    }
+    overflows(device, models, range, candidates, current)
+      or (may_keep_current and overflows(device, models, range, candidates + [current], current))
+      or any model in models {
+        choice.choose(device, model.mixture, range, candidates, current) fails Refusal.overflow
+      }
   }
 
   claim if succeeds {
     is_cheapest(result.choice.best, device, models, range, candidates)
-      and is_curve(result.choice.curve, device, models, range, candidates)
+      and is_curve(
+        result.choice.curve,
+        device,
+        models,
+        range,
+        candidates + [result.choice.best.timeout],
+      )
+  }
+
+  claim if succeeds { is_priced(result.choice, device, models, range, current) }
+  claim if succeeds and may_keep_current and range.allows(current) {
+    result.choice.best.total <= result.choice.current.total
+  }
+
+  claim if succeeds and not candidates.has(result.choice.best.timeout) {
+    may_keep_current
+      and result.choice.best.timeout == current
+      and beats_all(current, device, models, range, candidates)
   }
 
   var found = choose(device, models, range, candidates, current)
   if may_keep_current and found.costs_more_than_current() {
+    prove beats_all(current, device, models, range, candidates)
     found = choose(device, models, range, candidates + [current], current)
+    prove if range.allows(current) { found.best.total <= found.current.total }
+    prove if range.allows(current) { found.best.timeout == current }
   }
+
+  prove is_curve(found.curve, device, models, range, candidates + [found.best.timeout])
 
   var stakes = List<Stake>()
   for model in models {

@@ -235,17 +235,37 @@ spec fn cost_of(options: Options, mixture: Mixture, timeout: Time) -> Cost {
 
 spec fn is_candidate(options: Options, timeout: Time) -> Bool {
   range = Range { shortest: options.min_timeout, longest: options.max_timeout }
-  if options.candidates.is_empty() {
-    choice.default_candidates(range, options.current).has(timeout)
+  given = if options.candidates.is_empty() {
+    choice.default_candidates(range, options.current)
   } else {
-    options.candidates.has(timeout)
+    options.candidates
   }
+
+  step = options.step else return given.has(timeout)
+  choice.in_steps(range, step, given).has(timeout)
+}
+
+spec fn is_none_allowed(options: Options) -> Bool {
+  (not options.candidates.is_empty()
+      and not options.candidates.any(timeout => allows(options, timeout)))
+    or (options.step is some(step) and every timeout: Time {
+      not choice.is_allowed_multiple(options.range(), step, timeout)
+    })
+}
+
+// Only this can be chosen without being a candidate.
+spec fn is_keepable(options: Options, timeout: Time) -> Bool {
+  options.step is not none and options.candidates.is_empty() and timeout == options.current
+}
+
+// The user can send it, or has it already.
+spec fn is_reachable(options: Options, timeout: Time) -> Bool {
+  step = options.step else return true
+  timeout.micros() % step.micros() == 0 or timeout == options.current
 }
 
 fn advise(options: Options, recording: Recording) -> Advice {
-  claim fails Refusal.none_allowed
-    == (not options.candidates.is_empty()
-      and not options.candidates.any(timeout => allows(options, timeout)))
+  claim fails Refusal.none_allowed == is_none_allowed(options)
 
   claim if fails Refusal.overflow {
     mixture = fitting.fit(recording.histogram.occupied())
@@ -266,12 +286,20 @@ fn advise(options: Options, recording: Recording) -> Advice {
       and identical(result.choice.current, cost_of(options, result.mixture, options.current))
   }
 
-  // The choice is an allowed candidate, and no other is cheaper, or longer and just as cheap.
-  claim if succeeds {
-    is_candidate(options, result.choice.best.timeout)
-      and allows(options, result.choice.best.timeout)
+  // The choice is allowed. It's a candidate, or else a current setting that beats them all.
+  claim if succeeds { allows(options, result.choice.best.timeout) }
+  claim if succeeds and not is_candidate(options, result.choice.best.timeout) {
+    is_keepable(options, result.choice.best.timeout) and every timeout: Time {
+      if is_candidate(options, timeout) and allows(options, timeout) {
+        result.choice.best.total < cost_of(options, result.mixture, timeout).total
+      }
+    }
   }
 
+  // The user is never told to change to a timeout that they can't send.
+  claim if succeeds { is_reachable(options, result.choice.best.timeout) }
+
+  // No allowed candidate is cheaper, or longer and just as cheap.
   claim if succeeds {
     every timeout: Time {
       if is_candidate(options, timeout) and allows(options, timeout) {
@@ -282,10 +310,11 @@ fn advise(options: Options, recording: Recording) -> Advice {
     }
   }
 
-  // The curve has the cost of each allowed candidate, and of nothing else.
+  // The curve has the cost of the choice and of each allowed candidate, and of nothing else.
   claim if succeeds {
     every timeout: Time {
-      (is_candidate(options, timeout) and allows(options, timeout))
+      (timeout == result.choice.best.timeout
+          or (is_candidate(options, timeout) and allows(options, timeout)))
         == any cost in result.choice.curve { cost.timeout == timeout }
     }
   }
@@ -303,9 +332,17 @@ fn advise(options: Options, recording: Recording) -> Advice {
 
   (device, range, current) = (options.device(), options.range(), options.current)
   candidates = options.candidates_to_price()
+  prove every timeout: Time { candidates.has(timeout) == is_candidate(options, timeout) }
+  prove every timeout in candidates { is_reachable(options, timeout) }
   mixture = fitting.fit(recording.histogram.occupied())
   var found = choice.choose(device, mixture, range, candidates, current)
   if options.may_keep_current() and found.costs_more_than_current() {
+    prove every timeout in candidates {
+      if range.allows(timeout) {
+        found.current.total < cost_of(options, mixture, timeout).total
+      }
+    }
+
     found = choice.choose(device, mixture, range, candidates + [current], current)
   }
 
@@ -356,6 +393,7 @@ fn cross_check(options: Options, recording: Recording, chosen: Time) -> Objectio
   // The user is never pointed to a timeout that their device can't use.
   claim if succeeds and result is some(objection) {
     options.min_timeout <= objection.rival.timeout <= options.max_timeout
+      and is_reachable(options, objection.rival.timeout)
   }
 
   hindsight.objection(options.device(), recording.tally, options.range(), chosen, options.current)
@@ -366,9 +404,7 @@ spec fn fleet_cost_of(options: Options, models: [Model], timeout: Time) -> Cost 
 }
 
 fn advise_fleet(options: Options, members: [Member]) -> FleetAdvice {
-  claim fails Refusal.none_allowed
-    == (not options.candidates.is_empty()
-      and not options.candidates.any(timeout => allows(options, timeout)))
+  claim fails Refusal.none_allowed == is_none_allowed(options)
 
   // Each recording is fitted as if it were the only one, and keeps its own devices.
   claim if succeeds {
@@ -386,12 +422,20 @@ fn advise_fleet(options: Options, members: [Member]) -> FleetAdvice {
       and identical(result.choice.current, fleet_cost_of(options, result.models, options.current))
   }
 
-  // The choice is an allowed candidate, and no other is cheaper, or longer and just as cheap.
-  claim if succeeds {
-    is_candidate(options, result.choice.best.timeout)
-      and allows(options, result.choice.best.timeout)
+  // The choice is allowed. It's a candidate, or else a current setting that beats them all.
+  claim if succeeds { allows(options, result.choice.best.timeout) }
+  claim if succeeds and not is_candidate(options, result.choice.best.timeout) {
+    is_keepable(options, result.choice.best.timeout) and every timeout: Time {
+      if is_candidate(options, timeout) and allows(options, timeout) {
+        result.choice.best.total < fleet_cost_of(options, result.models, timeout).total
+      }
+    }
   }
 
+  // The user is never told to change to a timeout that they can't send.
+  claim if succeeds { is_reachable(options, result.choice.best.timeout) }
+
+  // No allowed candidate is cheaper, or longer and just as cheap.
   claim if succeeds {
     every timeout: Time {
       if is_candidate(options, timeout) and allows(options, timeout) {
@@ -402,10 +446,11 @@ fn advise_fleet(options: Options, members: [Member]) -> FleetAdvice {
     }
   }
 
-  // The curve has the cost of each allowed candidate, and of nothing else.
+  // The curve has the cost of the choice and of each allowed candidate, and of nothing else.
   claim if succeeds {
     every timeout: Time {
-      (is_candidate(options, timeout) and allows(options, timeout))
+      (timeout == result.choice.best.timeout
+          or (is_candidate(options, timeout) and allows(options, timeout)))
         == any cost in result.choice.curve { cost.timeout == timeout }
     }
   }
@@ -421,7 +466,16 @@ fn advise_fleet(options: Options, members: [Member]) -> FleetAdvice {
     result.choice.best.total <= result.choice.current.total
   }
 
+  // A recording's own timeout is an allowed candidate, even if the fleet keeps its setting.
+  claim if succeeds {
+    every stake in result.stakes {
+      is_candidate(options, stake.own.timeout) and allows(options, stake.own.timeout)
+    }
+  }
+
   candidates = options.candidates_to_price()
+  prove every timeout: Time { candidates.has(timeout) == is_candidate(options, timeout) }
+  prove every timeout in candidates { is_reachable(options, timeout) }
   models = members.map(member => member.model())
   fleet.advise(
     options.device(),
@@ -473,6 +527,8 @@ fn cross_check_fleet(options: Options, members: [Member], chosen: Time) -> Objec
       }
     }
   }
+
+  claim if succeeds and result is some(objection) { is_reachable(options, objection.rival.timeout) }
 
   hindsight.fleet_objection(options.device(), members, options.range(), chosen, options.current)
 }
