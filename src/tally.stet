@@ -81,6 +81,8 @@ pub fn Tally.usages(self) -> List<Usage> {
     invariant shorter_count == @bands[..index].sum(band => band.count)
     invariant shorter_micros == @bands[..index].sum(band => band.micros)
     invariant found.size == index
+
+    // The function's claim holds for the timeouts that are done.
     invariant every done, usage in found {
       usage.timeout == @timeouts[done] and describes(usage, @gaps)
     }
