@@ -60,3 +60,17 @@ expect_line '^  1,000,000,000 .* 20ms .*  -$'
 expect_line ' 2s .*  unit1$'
 expect_line ' 1ms .*  unit300$'
 expect_line '^Chosen:  20ms costs .* uJ per second\.$'
+
+# The same fleet in steps. The ends of the range move inward, to 7 ms and 1.995 s.
+awk 'function spread(count, mean) {
+  for (i = 0.5; i < count; i++) printf "%d\n", -mean * log(i / count)
+} BEGIN { spread(4500000, 4500); spread(500000, 250000) }' \
+  | sleepfit --min-timeout 1ms --max-timeout 2s --step 7ms "$@" > out
+expect_line ' 1\.995s .*  unit1$'
+expect_line ' 7ms .*  unit300$'
+expect_line '^Chosen:  21ms costs .* uJ per second\.$'
+
+# A range of 30,000 years has nearly 10^18 of the shortest step, and every candidate is one of them.
+sleepfit --min-timeout 0s --max-timeout 262800000h unit1 > unmoved
+sleepfit --min-timeout 0s --max-timeout 262800000h --step 1us unit1 > out
+cmp unmoved out
