@@ -40,7 +40,7 @@ Powers are in milliwatts and energies in microjoules, and `--latency-price` is i
 
 A gap costs the idle power until the timeout. If it lasts longer, it also costs the sleep power for the rest, one transition, and the price of the wake latency.
 
-The candidates are the ends of the allowed range, ten round numbers in each decade between them, and the current setting if it's allowed. If the device only has certain settings, give each one with `--candidate`.
+The candidates are the ends of the allowed range, ten round numbers in each decade between them, and the current setting if it's allowed. If the device only has certain settings, give each one with `--candidate`, or see [Steps](#steps) if they're evenly spaced.
 
 A mixture of exponentials can't describe gaps that cluster around a period, so the report warns if the fit is poor. A small cluster, as from a timer, can pass that test and still make the advice wrong. So the report also checks the choice against the recording itself, and may end like this:
 
@@ -90,11 +90,20 @@ Changing to 80ms saves 2096 uJ per second (23.62%).
 
 A recording's *cost per second* is its expected cost per gap, divided by its fitted mean gap. The *fleet's cost* is the mean of those, weighted by devices, and the allowed candidate for which that's least is chosen.
 
-The second table shows who pays for the compromise. `sleeps` is the chance of sleeping under the chosen timeout, and `own timeout` is the one that the recording would get alone. Here the quiet devices spend 928.5 uJ per second, and could have spent 691.7.
+The second table shows who pays for the compromise. `sleeps` is the chance of sleeping under the chosen timeout, and `own timeout` is the candidate that costs that recording least. Here the quiet devices spend 928.5 uJ per second, and could have spent 691.7.
 
 The check against the recorded gaps is made once, for the fleet. There a recording's cost per second is what all its gaps would have cost, divided by their total length, and the fleet's is again the mean by devices.
 
 A message about a recording names it, as in `sleepfit: busy.txt: skipped line 3: the gap is negative`. There's no report if any recording can't be read, has no gaps, or has only gaps of 0. With just one recording, `--devices` changes nothing.
+
+## Steps
+If you set the timeout in whole steps, give the step, as in `--step 10ms`. It's written like the other times, and can't be 0. Any timeout that you're told to change to is then a multiple of it.
+
+Before anything is priced, each candidate within the allowed range, listed or not, is moved to the nearest multiple that's also within the range. If two are as near, it goes to the longer, and 0 is a multiple. So with a step of 10ms and a range of 11ms to 49ms, 12ms becomes 20ms, 25ms becomes 30ms, and 49ms becomes 40ms. Candidates that become the same share a row. A listed candidate outside the range is left out, and isn't moved. If no multiple is within the range, there's no report.
+
+The choice, the check against the recorded gaps and a fleet's `own timeout` all go by the moved candidates. `--current` is still priced as you gave it, and is still a rival if it's allowed.
+
+There's one exception, so that you're never told to change for the worse. If you list no candidates, and your current setting is allowed and costs less than every moved candidate, it's chosen even if it isn't a multiple. It then has a row of its own, and the report says to keep it. A fleet's `own timeout` is a multiple even then.
 
 ## What's proved
 The proofs cover every run that finishes. That the tool doesn't crash is only tested.
@@ -108,6 +117,11 @@ The proofs cover every run that finishes. That the tool doesn't crash is only te
 - Every mixture, and so the one after each step, has nonnegative weights that sum to one, to within 1e-14.
 - A descent never lowers the likelihood, as the program computes it. That it finds a good fit is only tested.
 
+**Steps**
+- With `--step`, the candidates below are just your allowed ones, each moved to the nearest multiple within the range, or the longer of two that are as near. There are none if the range has no multiple.
+- The chosen timeout, and a rival that the check names, is a multiple of the step or else your current setting. A fleet's own timeouts are moved candidates.
+- The choices below have one exception, which needs `--step` and no listed candidates. An allowed `--current` that costs less than every candidate is chosen, and is in the cost curve, even if it isn't one of them.
+
 **The choice for one recording,** in terms of the options that you gave. A cost here is what the program's formula gives for your device, under the mixture that it fitted to your recording. The formula is only tested.
 - The chosen timeout is a candidate from `--min-timeout` to `--max-timeout`, and no other candidate in that range costs less. Of those that tie, it's the longest.
 - If you list no candidates and `--current` is allowed, the choice costs no more than it does.
@@ -115,7 +129,7 @@ The proofs cover every run that finishes. That the tool doesn't crash is only te
 - Given some gaps, the choice is refused only if none of your candidates is allowed, or a cost overflows.
 - However short a wake latency is, the latency part of a cost isn't rounded to free. That's for prices from 1e-20 to 1e20, and a chance of sleeping of at least 1e-20. That the total includes it is only tested.
 
-**The choice for a fleet.** A cost here is what the program's formula gives for the fleet, which is only tested. So are the rows for each recording.
+**The choice for a fleet.** A cost here is what the program's formula gives for the fleet, which is only tested. So are the figures in the rows for each recording.
 - Each recording is read by itself, paired with the `--devices` in the same position, and fitted as if it were the only one. One that was read is refused exactly when its gaps cover no time.
 - The chosen timeout is a candidate from `--min-timeout` to `--max-timeout`, and no other candidate in that range costs the fleet less. Of those that tie, it's the longest.
 - If you list no candidates and `--current` is allowed, the choice costs the fleet no more than it does.
@@ -138,8 +152,9 @@ The proofs cover every run that finishes. That the tool doesn't crash is only te
 - The cost formula. Its parts and its total are compared with a numerical integral, for generated devices and mixtures, and its total with a device that's simulated gap by gap. Where sleeping pays for every component or for none, tests check that rounding never tilts the curve the wrong way.
 - The figures in the warning about the recorded gaps. Generated runs of the whole command are compared with a model that prices every gap.
 - A fleet's cost formula and its rows. For generated fleets, tests compare the cost with a plain sum, check that each second is spent idle or asleep, and compare each recording's fit and own timeout with a run on it alone.
+- The report with `--step`, and that candidates which become the same share a row. Generated runs are compared with runs that list the candidates, moved by trying every multiple.
 - That the order of the recordings changes no expected cost, to the last digit, and no line of the report. That `--devices` changes nothing for one recording.
-- Parsing the options and the reason for refusing a time, the round numbers among the default candidates, the printed report and its warnings, a recording of five million gaps, and a fleet of 301 recordings. Generated devices, recordings and fleets, up to the largest values, each have to end in a report or a refusal.
+- Parsing the options and the reason for refusing a time or a step of 0, the round numbers among the default candidates, the printed report and its warnings, a recording of five million gaps, and a fleet of 301 recordings. Generated devices, recordings and fleets, up to the largest values, each have to end in a report or a refusal.
 
 ## What's checked on every run
 - That no step makes a weight negative. One that would is refused, and a shorter one is tried.

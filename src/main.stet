@@ -17,6 +17,7 @@ import ./units
 // Picks the deep-sleep timeout with the lowest expected energy for a recording of idle gaps.
 // Several recordings are a fleet. Each is fitted by itself, and they get the one timeout that costs
 // the least per second, averaged over all their devices.
+// For a device that's set in steps, give --step. Any change that's advised is then to a multiple.
 data Options {
   // one gap per line, in whole microseconds (- or none: standard input)
   files: List<cli.FileOrDash>,

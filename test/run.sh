@@ -48,3 +48,5 @@ expect_exit 0 "$PROGRAM" --help
 expect_text out usage
 expect_text out 'Several recordings are a fleet.'
 expect_text out '--devices N'
+expect_text out '--step TIME'
+expect_text out "For a device that's set in steps"
