@@ -106,46 +106,42 @@ The choice, the check against the recorded gaps and a fleet's `own timeout` all 
 There's one exception, so that you're never told to change for the worse. If you list no candidates, and your current setting is allowed and costs less than every moved candidate, it's chosen even if it isn't a multiple. It then has a row of its own, and the report says to keep it. A fleet's `own timeout` is a multiple even then.
 
 ## What's proved
-The proofs cover every run that finishes. That the tool doesn't crash is only tested.
+The proofs cover every run that finishes, and start from the options as they were parsed. Parsing them, and that the tool doesn't crash, are only tested.
 
-**The recording**
-- A line adds a gap exactly when it's a nonnegative integer that fits in 63 bits, and the gap is that integer. Any other line leaves the buckets alone, and gets one message unless it's blank. Splitting the input into lines, and what the message says, are only tested.
+**The recordings.** Opening the file that you named, reading it line by line to its end, and the wording of the messages are only tested.
+- A line counts as a gap exactly when it's a whole number from 0 to 2^63 - 1, and the gap is that number. Any other line is skipped, with one message unless it's blank.
 - If reading fails partway, the part that was read is never taken for the whole recording.
-- Every gap is in exactly one of the buckets that the fit is given. Each bucket counts just the gaps between its ends, none is wider than a microsecond plus a sixteenth of its start, and the counts add up to the number of gaps read.
+- Every gap is in exactly one of the buckets that are fitted, and their counts add up to the number of gaps read. A bucket counts just the gaps between its ends, and is no wider than a microsecond plus a sixteenth of its start.
+- In a fleet, each recording gets the `--devices` in the same position, and is fitted as if it were the only one. One that was read is refused exactly when its gaps cover no time.
 
-**The fit**
-- Every mixture, and so the one after each step, has nonnegative weights that sum to one, to within 1e-14.
-- A descent never lowers the likelihood, as the program computes it. That it finds a good fit is only tested.
+**The fit.** That it's a good fit is only tested.
+- After every step of the descent, the weights are nonnegative and sum to one, to within 1e-14.
+- A descent never lowers the likelihood, as the program computes it.
 
-**Steps**
-- With `--step`, the candidates below are just your allowed ones, each moved to the nearest multiple within the range, or the longer of two that are as near. There are none if the range has no multiple.
-- The chosen timeout, and a rival that the check names, is a multiple of the step or else your current setting. A fleet's own timeouts are moved candidates.
-- The choices below have one exception, which needs `--step` and no listed candidates. An allowed `--current` that costs less than every candidate is chosen, and is in the cost curve, even if it isn't one of them.
+**The candidates**
+- If you list none, they include both ends of the allowed range, and `--current` if it's allowed. The round numbers between them are only tested.
+- With `--step`, each allowed candidate is moved to the nearest multiple within the range, or the longer of two that are as near. The rules below then go by the moved ones, and there are none if the range has no multiple.
+- With `--step`, the chosen timeout is a multiple of the step or else your current setting. So is any rival that the check names.
 
-**The choice for one recording,** in terms of the options that you gave. A cost here is what the program's formula gives for your device, under the mixture that it fitted to your recording. The formula is only tested.
-- The chosen timeout is a candidate from `--min-timeout` to `--max-timeout`, and no other candidate in that range costs less. Of those that tie, it's the longest.
+**The choice,** for one recording or a fleet. A cost here is what the program's formula gives for your device and the fitted mixtures. The formula itself is only tested.
+- The chosen timeout is within the allowed range, and no allowed candidate costs less. Of those that tie, it's the longest.
+- The chosen timeout is a candidate, with one exception. With `--step` and no listed candidates, your current setting is chosen if it's allowed and costs less than every candidate.
 - If you list no candidates and `--current` is allowed, the choice costs no more than it does.
-- The cost curve has the cost of every allowed candidate, and of nothing else.
-- Given some gaps, the choice is refused only if none of your candidates is allowed, or a cost overflows.
-- However short a wake latency is, the latency part of a cost isn't rounded to free. That's for prices from 1e-20 to 1e20, and a chance of sleeping of at least 1e-20. That the total includes it is only tested.
-
-**The choice for a fleet.** A cost here is what the program's formula gives for the fleet, which is only tested. So are the figures in the rows for each recording.
-- Each recording is read by itself, paired with the `--devices` in the same position, and fitted as if it were the only one. One that was read is refused exactly when its gaps cover no time.
-- The chosen timeout is a candidate from `--min-timeout` to `--max-timeout`, and no other candidate in that range costs the fleet less. Of those that tie, it's the longest.
-- If you list no candidates and `--current` is allowed, the choice costs the fleet no more than it does.
-- The cost curve has the fleet's cost for every allowed candidate, and for nothing else.
-- The choice is refused only if none of your candidates is allowed, or a cost overflows for the fleet or for one recording alone.
+- The cost curve has the cost of the choice and of every allowed candidate, and nothing else.
+- A fleet's own timeouts are allowed candidates. That each is the cheapest for its recording, and the other figures in those rows, are only tested.
+- The choice is refused only if no candidate is allowed, or a cost overflows. In a fleet that may be one recording's cost, and the part about overflow is proved for the function that chooses, but not for the code that passes it your options.
+- For one gap, the latency part of a cost is never rounded to free, however short the wake latency. That holds for prices from 1e-20 to 1e20, if the chance of sleeping is at least 1e-20.
 
 **The check against the recorded gaps,** for one recording or a fleet. Recorded costs here are exact, and added up gap by gap from your options.
-- The check objects to the choice exactly when a rival would have saved more than 2% on the gaps that were read.
-- It names a rival, so never a timeout outside the allowed range, and no other rival costs less. Of those that tie, it's the longest.
-- It's refused only if the program finds that the recorded cost of a rival or of the current setting overflows. That it finds this just when it's so is only tested.
-- The recorded costs by which a fleet's timeouts are compared don't depend on the order of its recordings.
+- The check calls for a warning exactly when a rival would have saved more than 2% on the gaps that were read.
+- It names the cheapest rival, or the longest of those that tie, and never a timeout outside the allowed range.
+- It's refused only if the program finds that the recorded cost of a rival or of the current setting overflows. That it's right about the overflow is only tested.
+- The order of a fleet's recordings doesn't change the recorded costs that are compared.
 
-**The output**
-- Once the options are accepted, the tool tries to write a report unless a recording can't be read or has no gaps, a fleet's recording covers no time, or the choice or the check is refused.
-- Apart from the help, all that's printed to standard output is the report that's made from that choice and that check. That its words and numbers match them, and that an objection is printed as the warning, is only tested.
-- Once the options are accepted, the exit code is 0 or 1 exactly when the report was written, and it's then 0 exactly when no line was skipped.
+**The output,** once the options are accepted. That the report's words and numbers match the choice and the check, and so that the warning is printed, is only tested.
+- The tool tries to write a report, unless a recording can't be read or has no gaps, a fleet's recording covers no time, or the choice or the check is refused.
+- The report is made from that choice and that check, and nothing else goes to standard output.
+- The exit code is 0 or 1 exactly when the report was written. It's then 0 exactly when no line was skipped.
 
 ## What's only tested
 - That the fit is a good one. Tests recover known mixtures of one to six components, try the limit at which a component is added, check that no small change improves a fit, compare the search with a descent from the true mixture, and compare the gradient with finite differences. A descent can stop short of the best possible fit.
@@ -157,5 +153,5 @@ The proofs cover every run that finishes. That the tool doesn't crash is only te
 - Parsing the options and the reason for refusing a time or a step of 0, the round numbers among the default candidates, the printed report and its warnings, a recording of five million gaps, and a fleet of 301 recordings. Generated devices, recordings and fleets, up to the largest values, each have to end in a report or a refusal.
 
 ## What's checked on every run
-- That no step makes a weight negative. One that would is refused, and a shorter one is tried.
+- That no step of the descent makes a weight negative or lowers the likelihood. One that would is refused, and a shorter one is tried.
 - That the costs don't overflow.
