@@ -27,3 +27,25 @@ spread 300 2000000 > quiet
 4. **With `--step`, the warning may name only the setting that I already have.** The run in 2, on `timer` alone, with `--current 55ms --step 10ms` says to change to 20ms, and warns that 55ms costs 22.92% less. It doesn't name 60ms, the best of those that I can send. The ticket says that the check goes by the moved candidates, and README.md keeps the current setting as a rival. Is that what you want?
 5. **A fleet's `own timeout` can be worse than the setting that it has** (question 2 in NOTES.md). `busy busy --step 15ms --current 22ms` says to keep 22ms, at 4,420 uJ per second, yet gives each recording 30ms as its own, at 4,519.
 6. **Listing the current setting doesn't protect it from `--step`.** `busy --step 15ms --current 22ms --candidate 22ms` chooses 15ms. The report does say that this adds 6.908 uJ per gap.
+
+## 2027-01-07, at e1d88b1
+**No bug found.** This review looked where the one above didn't.
+
+### What I tried
+- 2,000 recordings that mix exponentials with other shapes: log-normal, Pareto, Weibull, uniform, constant, doubling back-off, runs of zeros and stray timestamps. Each fit was compared with expectation-maximization from 24 starts for each number of components. None was more than 5 worse in log-likelihood, after allowing for extra components.
+- The report's other figures, in 3,000 random runs of one to four recordings: the counts, the fit's error and its warning, the chances of sleeping, each part of a cost, the markers, a fleet's rows and the recorded costs. All agreed with a separate model, to 3% where it worked from the printed components. Reversing a fleet changed no line.
+- Streams: input, output and standard error that stall for two minutes or are nonblocking, a named pipe that's opened late, standard input under two names, and a terminal that hangs up. Also signals during a read, and a file that's replaced or emptied during one. No line was lost, and no part was taken for the whole.
+- Other spellings: about 70 for times, amounts and devices, a file name that isn't UTF-8, and recordings in UTF-16, gzipped or with CR alone. Each was read rightly, or skipped or refused with a message.
+- `--step` against listing all 255 multiples, on 600 recordings of two exponentials. The moved candidates cost at most 0.4% more.
+- Size: 20 million equal gaps with one at an extreme, 3 million skipped lines (1.5 s), 100 recordings with only 16 open files allowed, and 3,000 with 255 candidates (23 s).
+
+### For the owner to decide
+Both follow the rules as they're written, but could hurt a user. The options, `spread` and the recordings are as in the review above, and the numbers go on from there.
+
+7. **Skipping can remove just the long gaps, and the advice is then for another device.** A logger that prints with `%g` writes gaps of a second or more as `1.05042e+06`, which is unreadable.
+   ```sh
+   { spread 1000 15000; spread 30 3000000 | awk '{ print $1 + 1000000 }'; } > pauses
+   awk '{ printf "%g\n", $1 }' pauses > floats
+   ```
+   With `--max-timeout 10s`, `pauses` gets 60ms. `floats` gets "Changing to 10s saves 12.47 uJ per gap (7.34%)", though on all the gaps 10s costs 1,334 uJ each, and the current setting 252.1. The 30 lines are reported and the exit code is 1, but 3% of the lines looks harmless, and they're most of the time. Should a whole number with an exponent be read?
+8. **A very short recording gets advice that sounds as sure as any.** `spread 10 15000` is like a capture of `medium` that stopped before its first pause. With `--max-timeout 10s` it says "Changing to 10s saves 11.07 uJ per gap (6.82%)", with no warning. On `medium`, 10s costs 25% more than the current setting. In a fleet such a recording still counts for all its devices. README.md's caution about few gaps is only about the warning. Should the report say when there are too few?
