@@ -1285,3 +1285,53 @@ test "a step gives the report for the moved candidates, unless that's a change f
     expect own_timeouts(run) == own_timeouts(by_hand)
   })
 }
+
+// The last line is -1, logged as an unsigned 32-bit number.
+test "a stray gap that decides a fleet's timeout gets a warning" with scenarios {
+  with_tool(() => {
+    write_file("medium.txt", bursts(1000, 15_000.0) + bursts(30, 300_000.0) + "4294967295\n")
+    write_file("quiet.txt", bursts(300, 2e6))
+    run = sleepfit("medium.txt quiet.txt --max-timeout 200ms --current 50ms")
+    expect run.exit_code == 0 and run.stderr == ""
+    expect ending(run) == [
+      "Changing to 1.5ms saves 82.87 uJ per second (10.79%).",
+      "Warning: medium.txt: one gap, 4294967295, is 99.45% of the recorded time. Check that it's real.",
+    ]
+  })
+}
+
+test "a stray gap that hides a timer gets a warning, and is still used" with scenarios {
+  gaps = bursts(928, 500.0) + "50000\n".repeat(70) + "400000\n1600000\n3600000000\n"
+  with_tool(() => {
+    run = sleepfit("--min-timeout 20ms --max-timeout 100ms --current 100ms", input: gaps)
+    expect run == CommandResult {
+      stdout: """
+        Read 1,001 gaps into 117 buckets.
+
+        Fitted components
+            weight  mean gap  rate (1/s)
+            0.9219   492.0us        2032
+           0.07610   52.14ms       19.18
+          0.002000     1778s   0.0005625
+        The fit's largest error in the chance of sleeping is 4.14%.
+
+        Expected cost per gap, in uJ
+          timeout  sleeps   idle  sleep  transition  latency  total
+             20ms   5.39%  18.45   1779       21.54    5.385   1824  <- chosen
+             25ms   4.91%  21.16   1779       19.64    4.911   1824
+             30ms   4.48%  23.62   1779       17.92    4.480   1825
+             40ms   3.73%  27.92   1778       14.93    3.733   1825
+             50ms   3.12%  31.50   1778       12.47    3.116   1825
+             60ms   2.61%  34.50   1778       10.43    2.607   1826
+             80ms   1.84%  39.12   1778       7.362    1.840   1826
+            100ms   1.32%  42.40   1778       5.271    1.318   1827  <- current
+
+        Chosen:  20ms costs 1824 uJ per gap, and sleeps in 5.39% of gaps.
+        Current: 100ms costs 1827 uJ per gap, and sleeps in 1.32% of gaps.
+        Changing to 20ms saves 2.468 uJ per gap (0.14%).
+        Warning: one gap, 3600000000, is 99.83% of the recorded time. Check that it's real.
+
+        """,
+    }
+  })
+}
