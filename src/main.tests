@@ -1335,3 +1335,68 @@ test "a stray gap that hides a timer gets a warning, and is still used" with sce
     }
   })
 }
+
+// The lines from the first warning after the advice, to the end of the report.
+fn final_warnings(run: CommandResult) -> List<Text> {
+  lines = ending(run)
+  copy lines[(lines.find_where(line => line.starts_with("Warning")) else lines.size)..]
+}
+
+// A slow model of the warnings about one recording, which goes through its gaps.
+fn doubts_by_hand(label: Str, gaps: [Int]) -> List<Text> {
+  var lines = List<Text>()
+  for gap in gaps {
+    if gap <= gaps.sum() - gap { continue }
+    share = units.percent(F64(gap) / F64(gaps.sum()))
+    lines.push(
+      "Warning: {label}one gap, {gap}, is {share} of the recorded time. Check that it's real."
+    )
+  }
+
+  lines
+}
+
+// A gap that's about as long as the rest together is about half of the recorded time.
+type ExtraGap = like_the_rest(Offset) | stray(u32)
+data OddRecording { drawn: DrawnRecording, extra: ExtraGap?, position: u8 }
+type OddRecordings = List<OddRecording> where 1 <= it.size <= 3
+
+fn OddRecording.gaps(self) -> List<Int> {
+  var gaps = @drawn.gaps()
+  gap = match @extra else return gaps {
+    :like_the_rest(offset) => gaps.sum() + offset
+    :stray(micros) => Int(micros)
+  }
+
+  gaps.insert(Int(@position) % (gaps.size + 1), gap)
+  gaps
+}
+
+test "a report ends with just the doubts that going through each recording's gaps finds" (
+  recordings: OddRecordings,
+  longest_step: Step,
+  current_step: Step,
+) with scenarios {
+  files = List.filled_by(recordings.size, index => {
+    "{index}.txt --devices {recordings[index].drawn.devices}"
+  })
+
+  timeouts = "--min-timeout 0s --max-timeout {longest_step * 10ms} --current {current_step * 10ms}"
+  with_tool(() => {
+    for index, recording in recordings {
+      write_file("{index}.txt", recording.gaps().map(gap => "{gap}\n").join(""))
+    }
+
+    run = sleepfit("{files.join(" ")} {timeouts}")
+    expect run.exit_code == 0 and run.stderr == ""
+
+    var expected = List<Text>()
+    for index, recording in recordings {
+      label = if recordings.size == 1 { "" } else { "{index}.txt: " }
+      expected += doubts_by_hand(label, recording.gaps())
+    }
+
+    has_objection = run.stdout.contains("\nWarning: on the recorded gaps themselves")
+    expect final_warnings(run)[(if has_objection { 2 } else { 0 })..] == expected
+  })
+}
