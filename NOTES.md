@@ -11,14 +11,15 @@
 4. The chosen timeout is one of the candidates, and the device allows it. With `--step`, the candidates are the moved ones, and the current setting where rule 6 needs it.
 5. No other allowed candidate has a lower expected cost under the fitted model. For a fleet, which is two or more recordings, that's the fleet's cost under the fitted models.
 6. Unless I list the candidates myself, I'm never told to leave an allowed setting for one that costs my device or my fleet more under the fitted models.
-7. The report warns exactly when a rival would have saved more than 2% of the chosen timeout's recorded cost, and it names the best one. The rivals are the allowed candidates, and the current setting as I gave it, if it's allowed. A fleet is checked once, by the fleet's recorded cost.
+7. The report warns about the recorded gaps exactly when a rival would have saved more than 2% of the chosen timeout's recorded cost, and it names the best one. The rivals are the allowed candidates, and the current setting as I gave it, if it's allowed. A fleet is checked once, by the fleet's recorded cost.
 8. That warning never names, as the cheaper timeout, one that the device doesn't allow.
 9. The check against the recording never changes the chosen timeout, or another line of the report.
 10. Memory doesn't grow with the number of gaps.
 11. Each recording of a fleet is fitted as if it were the only one.
-12. The order in which I name the recordings, with their devices, changes no figure, choice or warning.
+12. The order in which I name the recordings, with their devices, changes no figure, choice or warning. It only orders the lines that are about each recording.
 13. One recording gets the same report and messages, however many devices it stands for.
 14. With `--step`, any timeout that I'm told to change to is a multiple of the step.
+15. Each recording gets a warning exactly when its longest gap is more than half of the sum of its gaps. That gap is still used, and the warning changes no other line, nor the exit code.
 
 ## Other rules
 - The user gives the time that waking takes, as `--wake-latency`.
@@ -42,6 +43,7 @@
 - Recorded costs are compared exactly, taking each amount as the decimal that the user wrote (to a float's 15 or more digits). So a saving of just 2% gets no warning, and one a hair above it is printed as 2.00%.
 - There's no report if the recorded cost of a rival or of the current setting overflows, even if there would have been no warning. The cost is a mean, so a sum that's too large for a float doesn't count.
 - A fit is poor if its chance of sleeping is off the recording's by more than 5 percentage points at some bucket's end, and by more than chance explains. The warning doesn't change the exit code.
+- One gap's share of the recorded time is printed as 100.00% only if every other gap is 0. A share that's a hair above half is printed as 50.00%.
 - A bad `--devices` is refused even with one recording. If no recording is named, standard input counts as one.
 - A fleet's recordings are read in the order given. The first that can't be used ends the run, and the rest aren't read.
 - A file that's named twice counts as two recordings.

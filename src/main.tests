@@ -111,6 +111,7 @@ test "a whole report" with scenarios {
         Chosen:  50us costs 4.369 uJ per gap, and sleeps in 0.85% of gaps.
         Current: 20us costs 74.42 uJ per gap, and sleeps in 14.86% of gaps.
         Changing to 50us saves 70.05 uJ per gap (94.13%).
+        Warning: one gap, 26, is 65.00% of the recorded time. Check that it's real.
 
         """,
     }
@@ -120,16 +121,22 @@ test "a whole report" with scenarios {
 // Gaps this long always repay a wake-up, so a shorter timeout is always cheaper.
 const long_gaps = "1000000\n3000000\n"
 
+fn one_gap_warning(gap: Gap, share: Str) -> Text {
+  "Warning: one gap, {gap}, is {share} of the recorded time. Check that it's real."
+}
+
 test "the advice says when to keep the setting, and when a change doesn't pay" with scenarios {
   with_tool(() => {
-    kept = sleepfit("--current 1ms", input: long_gaps).stdout
-    expect kept.contains("<- chosen, current\n") and kept.ends_with("Keep the current timeout.\n")
+    kept = sleepfit("--current 1ms", input: long_gaps)
+    expect kept.stdout.contains("<- chosen, current\n")
+    expect ending(kept) == ["Keep the current timeout.", one_gap_warning(3_000_000, "75.00%")]
 
     forced = sleepfit("--current 0s", input: long_gaps).stdout
     expect forced.contains("outside the allowed range.\nChanging to 1ms adds 9.7")
 
     free = "--idle-power 0 --sleep-power 0 --transition-energy 0 --latency-price 0"
-    expect sleepfit("{free} gaps").stdout.ends_with("to 2s makes no difference to the cost.\n")
+    expect ending(sleepfit("{free} gaps"))
+      == ["Changing to 2s makes no difference to the cost.", one_gap_warning(2000, "95.24%")]
   })
 }
 
@@ -150,16 +157,16 @@ test "a setting that beats every round number is kept" with scenarios {
 // is the best. At 1.5 s the cost is already the same to sixteen digits.
 test "the best setting isn't given up for a rounding error" with scenarios {
   with_tool(() => {
-    report = sleepfit("--current 2s", input: "5000\n20000\n40000\n99000\n").stdout
-    expect report.lines().last() == "Keep the current timeout."
+    run = sleepfit("--current 2s", input: "5000\n20000\n40000\n99000\n")
+    expect ending(run) == ["Keep the current timeout.", one_gap_warning(99_000, "60.37%")]
   })
 }
 
 test "if sleeping changes nothing, every timeout ties and the longest is chosen" with scenarios {
   with_tool(() => {
     no_effect = "--sleep-power 10.5 --transition-energy 0 --latency-price 0"
-    report = sleepfit(no_effect, input: "1000\n").stdout
-    expect report.lines().last() == "Changing to 2s makes no difference to the cost."
+    expect ending(sleepfit(no_effect, input: "1000\n"))
+      == ["Changing to 2s makes no difference to the cost.", one_gap_warning(1000, "100.00%")]
   })
 }
 
@@ -293,6 +300,8 @@ fn ending(run: CommandResult) -> List<Text> {
 
 fn with_timer(period: Gap) -> Text { bursts(93, 500.0) + "{period}\n".repeat(7) + "1000000\n" }
 
+const timer_pause_warning = one_gap_warning(1_000_000, "71.62%")
+
 test "a gap just under a timeout doesn't sleep, though it shares a bucket with it" with scenarios {
   listed = "--candidate 20ms --candidate 30ms --candidate 50ms --candidate 60ms"
   with_tool(() => {
@@ -302,6 +311,7 @@ test "a gap just under a timeout doesn't sleep, though it shares a bucket with i
         "Changing to 20ms saves 31.65 uJ per gap (33.63%).",
         "Warning: on the recorded gaps themselves, 50ms costs 16.27% less than the chosen timeout.",
         "There 50ms costs 56.05 uJ per gap, the chosen 66.94, and the current 61.00.",
+        timer_pause_warning,
       ]
   })
 }
@@ -316,11 +326,13 @@ test "an unlisted current setting gets a warning if it saves more than 2%" with 
         "Changing to 20ms saves 44.00 uJ per gap (41.33%).",
         "Warning: on the recorded gaps themselves, 146ms costs 2.07% less than the chosen timeout.",
         "There 146ms costs 65.55 uJ per gap, the chosen 66.94, and the current 65.55.",
+        timer_pause_warning,
       ]
 
     under = sleepfit("--max-timeout 10s --current 147ms {short_candidates}", with_timer(50_000))
     expect under.exit_code == 0
-    expect ending(under) == ["Changing to 20ms saves 44.23 uJ per gap (41.46%)."]
+    expect ending(under)
+      == ["Changing to 20ms saves 44.23 uJ per gap (41.46%).", timer_pause_warning]
   })
 }
 
@@ -331,6 +343,7 @@ test "a current setting that isn't allowed is no rival" with scenarios {
       and ending(run) == [
         "The current timeout is outside the allowed range.",
         "Changing to 20ms saves 31.65 uJ per gap (33.63%).",
+        timer_pause_warning,
       ]
   })
 }
@@ -411,18 +424,20 @@ test "the report warns exactly when going through the gaps finds a rival that sa
     best = rivals.min_by(rival => (drawn.spent(gaps, rival), -rival.micros())) else chosen
     totals = [best, chosen, current].map(timeout => drawn.spent(gaps, timeout))
     saved = totals[1] - totals[0]
+    doubts = doubts_by_hand("", gaps)
     if saved * 100 <= totals[1] * 2 {
-      expect not ending(run).any(line => line.starts_with("Warning") or line.starts_with("There"))
+      expect final_warnings(run) == doubts
       return
     }
 
     name = units.exact_time(best)
     saving = units.percent(F64(saved) / F64(totals[1]))
     costs = totals.map(total => units.number(F64(total) / F64(10_000 * gaps.size)))
-    expect ending(run).last_items(2) == [
-      "Warning: on the recorded gaps themselves, {name} costs {saving} less than the chosen timeout.",
-      "There {name} costs {costs[0]} uJ per gap, the chosen {costs[1]}, and the current {costs[2]}.",
-    ]
+    expect final_warnings(run)
+      == [
+        "Warning: on the recorded gaps themselves, {name} costs {saving} less than the chosen timeout.",
+        "There {name} costs {costs[0]} uJ per gap, the chosen {costs[1]}, and the current {costs[2]}.",
+      ] + doubts
   })
 }
 
@@ -897,18 +912,20 @@ test "a fleet is warned exactly when going through its gaps finds a rival that s
     }
 
     fractions = [best, chosen, current].map(timeout => drawn.spent_by_fleet(recordings, timeout))
+    doubts = fleet_doubts_by_hand(recordings.map(recording => recording.gaps()))
     if fractions[0].0.mul_int(100).compare(fractions[1].0.mul_int(98)) >= 0 {
-      expect not ending(run).any(line => line.starts_with("Warning") or line.starts_with("There"))
+      expect final_warnings(run) == doubts
       return
     }
 
     name = units.exact_time(best)
     saving = units.percent(quotient(fractions[1].0.sub(fractions[0].0), fractions[1].0))
     costs = fractions.map(((above, below)) => units.number(quotient(above, below)))
-    expect ending(run).last_items(2) == [
-      "Warning: on the recorded gaps themselves, {name} costs {saving} less than the chosen timeout.",
-      "There {name} costs {costs[0]} uJ per second, the chosen {costs[1]}, and the current {costs[2]}.",
-    ]
+    expect final_warnings(run)
+      == [
+        "Warning: on the recorded gaps themselves, {name} costs {saving} less than the chosen timeout.",
+        "There {name} costs {costs[0]} uJ per second, the chosen {costs[1]}, and the current {costs[2]}.",
+      ] + doubts
   })
 }
 
@@ -1171,6 +1188,7 @@ test "a setting between steps is still a rival on the recorded gaps" with scenar
       "Changing to 20ms saves 15.74 uJ per gap (20.13%).",
       "Warning: on the recorded gaps themselves, 55ms costs 15.53% less than the chosen timeout.",
       "There 55ms costs 56.54 uJ per gap, the chosen 66.94, and the current 56.54.",
+      timer_pause_warning,
     ]
   })
 }
@@ -1356,6 +1374,16 @@ fn doubts_by_hand(label: Str, gaps: [Int]) -> List<Text> {
   lines
 }
 
+// The recordings are saved under their indexes.
+fn fleet_doubts_by_hand(recordings: [List<Int>]) -> List<Text> {
+  var lines = List<Text>()
+  for index, gaps in recordings {
+    lines += doubts_by_hand(if recordings.size == 1 { "" } else { "{index}.txt: " }, gaps)
+  }
+
+  lines
+}
+
 // A gap that's about as long as the rest together is about half of the recorded time.
 type ExtraGap = like_the_rest(Offset) | stray(u32)
 data OddRecording { drawn: DrawnRecording, extra: ExtraGap?, position: u8 }
@@ -1390,13 +1418,29 @@ test "a report ends with just the doubts that going through each recording's gap
     run = sleepfit("{files.join(" ")} {timeouts}")
     expect run.exit_code == 0 and run.stderr == ""
 
-    var expected = List<Text>()
-    for index, recording in recordings {
-      label = if recordings.size == 1 { "" } else { "{index}.txt: " }
-      expected += doubts_by_hand(label, recording.gaps())
-    }
-
+    expected = fleet_doubts_by_hand(recordings.map(recording => recording.gaps()))
     has_objection = run.stdout.contains("\nWarning: on the recorded gaps themselves")
     expect final_warnings(run)[(if has_objection { 2 } else { 0 })..] == expected
+  })
+}
+
+test "the longest gaps there are get a warning only above half, and aren't rounded to all"
+    with scenarios {
+  longest = Gap(Int.max_value())
+  with_tool(() => {
+    for (rest, share) in [(1, ">99.99%"), (longest - 1, "50.00%")] {
+      expect final_warnings(sleepfit("", input: "{longest}\n{rest}\n"))
+        == [one_gap_warning(longest, share)]
+    }
+
+    for rest in ["{longest}", "{longest - 1}\n1"] {
+      expect final_warnings(sleepfit("", input: "{longest}\n{rest}\n")).is_empty()
+    }
+  })
+}
+
+test "gaps that cover no time have no gap to doubt" with scenarios {
+  with_tool(() => {
+    expect final_warnings(sleepfit("--current 2s", input: "0\n0\n")).is_empty()
   })
 }

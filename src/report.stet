@@ -2,6 +2,7 @@
 import printf
 import unicode { Align }
 import ./choice { Choice, Range }
+import ./doubt
 import ./energy { Cost }
 import ./fitting
 import ./fleet { FleetAdvice, Member, Stake }
@@ -163,6 +164,20 @@ fn closing(choice: Choice, range: Range, objection: Objection?, basis: Basis) ->
   comparison(choice, range, basis) + (objection.map(found => warning(found, basis)) else "")
 }
 
+// `label` says which of a fleet's recordings they're about.
+fn doubts(recording: Recording, label: Str) -> Text {
+  var text = ""
+  if doubt.dominant_gap(recording.tally) is some(gap) {
+    share = units.share(gap, recording.tally.micros())
+    text += "Warning: {label}one gap, {gap}, is {share} of the recorded time."
+      + " Check that it's real.\n"
+  }
+
+  text
+}
+
+fn shown_name(member: Member) -> Text { printf.replace_control_chars(member.name) }
+
 pub fn whole(
   recording: Recording,
   mixture: Mixture,
@@ -173,7 +188,7 @@ pub fn whole(
   [
     recording_and_fit(recording, mixture),
     curve(choice, :per_gap),
-    closing(choice, range, objection, :per_gap),
+    closing(choice, range, objection, :per_gap) + doubts(recording, ""),
   ].join("\n")
 }
 
@@ -188,11 +203,12 @@ pub fn for_fleet(
   var sections = List<Text>()
   for index, member in members {
     fit = recording_and_fit(member.recording, advice.models[index].mixture)
-    sections.push("Recording {printf.replace_control_chars(member.name)}\n{fit}")
+    sections.push("Recording {shown_name(member)}\n{fit}")
   }
 
   sections.push(curve(advice.choice, :per_second))
   sections.push(stakes(members, advice.stakes))
   sections.push(closing(advice.choice, range, objection, :per_second))
-  sections.join("\n")
+  warnings = members.map(member => doubts(member.recording, "{shown_name(member)}: "))
+  sections.join("\n") + warnings.join("")
 }

@@ -116,5 +116,6 @@ test "a name can't add a line to the report" {
   member = Member { ..member_of(1, [], [20]), name: "a\nKeep the current timeout." }
   report = for_fleet([member, member], advice_for([member, member]), wide, none)
   expect report.starts_with("Recording a\u{fffd}Keep the current timeout.\n")
+  expect report.contains("\nWarning: a\u{fffd}Keep the current timeout.: one gap, 20, is 100.00% ")
   expect not report.contains("\nKeep")
 }

@@ -12,6 +12,7 @@ data Band { count: Int = 0, micros: i128 = 0 }
 pub type Tally {
   pub readonly timeouts: List<Time>,
   bands: List<Band>,
+  pub readonly longest: Gap = 0,
   pub readonly gaps: ProofOnly<List<Gap>> = proof_only([]),
 }
   claim @timeouts.is_sorted() and @bands.size == @timeouts.size + 1
@@ -37,6 +38,7 @@ pub fn Tally.add(edit self, gap: Gap) {
 
   index = @timeouts.partition_point(timeout => timeout.micros() <= gap)
   @bands[index] = Band { count: @bands[index].count + 1, micros: @bands[index].micros + gap }
+  @longest = max(@longest, gap)
   @gaps = proof_only(@gaps + [gap])
 }
 

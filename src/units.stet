@@ -42,3 +42,11 @@ pub fn percent(fraction: F64) -> Text {
   if 0.9999 < fraction < 1.0 { return ">99.99%" }
   "{(fraction * 100.0).to_fixed(2)}%"
 }
+
+// The percentage that a part is of a whole. Dividing can round nearly all of it to exactly 1.
+pub fn share(part: i128, whole: i128) -> Text {
+  require 0 <= part <= whole, whole > 0
+
+  fraction = F64(part) / F64(whole)
+  percent(if part < whole and fraction == 1.0 { fraction.nextafter(0.0) } else { fraction })
+}

@@ -12,6 +12,9 @@ expect [0s, 999us, 1ms, 1050us, 10s, 1_000_001us].map(exact_time)
 expect [0.0, 1e-9, 0.1234, 0.99999, 1.0].map(percent)
   == ["0.00%", "<0.01%", "12.34%", ">99.99%", "100.00%"]
 
+expect [share(0, 3), share(2, 3), share(9999, 10_000), share(1 << 62, (1 << 62) + 1), share(7, 7)]
+  == ["0.00%", "66.67%", "99.99%", ">99.99%", "100.00%"]
+
 data Setting { timeout: Duration }
 Setting is cli.Cli
 
