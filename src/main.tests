@@ -1444,3 +1444,68 @@ test "gaps that cover no time have no gap to doubt" with scenarios {
     expect final_warnings(sleepfit("--current 2s", input: "0\n0\n")).is_empty()
   })
 }
+
+const up_to_ten_seconds = "--min-timeout 10ms --max-timeout 10s --current 50ms"
+
+test "a capture that stopped before its first pause gets a warning" with scenarios {
+  with_tool(() => {
+    run = sleepfit(up_to_ten_seconds, input: bursts(10, 15_000.0))
+    expect run.exit_code == 0 and run.stderr == ""
+    expect ending(run) == [
+      "Changing to 10s saves 11.07 uJ per gap (6.82%).",
+      "Warning: no gap is as long as 10s. Check that the recording missed no pauses.",
+    ]
+  })
+}
+
+// These are as a logger prints them with %g.
+const pauses_with_exponents = """
+  1.3283e+07 9.9872e+06 8.45472e+06 7.4453e+06 6.69136e+06 6.08935e+06
+  5.58818e+06 5.15888e+06 4.78339e+06 4.44972e+06 4.14947e+06 3.87655e+06
+  3.62641e+06 3.39552e+06 3.18115e+06 2.98107e+06 2.79351e+06 2.61699e+06
+  2.45028e+06 2.29235e+06 2.14232e+06 1.99943e+06 1.86305e+06 1.73259e+06
+  1.60757e+06 1.48756e+06 1.37216e+06 1.26103e+06 1.15388e+06 1.05042e+06
+  """
+
+test "a recording whose pauses were all skipped gets a warning" with scenarios {
+  pauses = pauses_with_exponents.words().map(pause => "{pause}\n").join("")
+  with_tool(() => {
+    run = sleepfit(up_to_ten_seconds, input: bursts(1000, 15_000.0) + pauses)
+    expect run.exit_code == 1 and run.stderr.starts_with("sleepfit: skipped line 1001: ")
+    expect run.stdout.starts_with("Read 1,000 gaps into 116 buckets, and skipped 30 lines.\n")
+    expect ending(run) == [
+      "Changing to 10s saves 12.47 uJ per gap (7.34%).",
+      "Warning: no gap is as long as 10s. Check that the recording missed no pauses.",
+    ]
+  })
+}
+
+// 59,999 and 60,000 share a bucket.
+test "a fleet's recordings are doubted in order, by each gap's own length" with scenarios {
+  timeouts = "--min-timeout 10ms --max-timeout 100ms --current 20ms --candidate 60ms"
+  with_tool(() => {
+    write_file("over.txt", "30000\n59999\n20000\n9998\n")
+    write_file("half.txt", "30000\n60000\n20000\n10000\n")
+    write_file("long.txt", "100\n2000000\n700000\n")
+    run = sleepfit("over.txt half.txt long.txt {timeouts}")
+    expect run.exit_code == 0 and run.stderr == ""
+    expect fleet_part(run) == """
+        timeout  idle  sleep  transition  latency  total
+           60ms  6187  205.4        1306    326.5   8025  <- chosen
+
+      Expected cost for each recording, in uJ per second
+        devices  sleeps  chosen  current  own timeout  own cost  recording
+              1  13.76%   11398    13870         60ms     11398  over.txt
+              1  13.76%   11398    13870         60ms     11398  half.txt
+              1  63.83%    1277     1004         60ms      1277  long.txt
+
+      Chosen:  60ms costs 8025 uJ per second.
+      Current: 20ms costs 9581 uJ per second.
+      Changing to 60ms saves 1557 uJ per second (16.25%).
+      Warning: over.txt: one gap, 59999, is 50.00% of the recorded time. Check that it's real.
+      Warning: over.txt: no gap is as long as 60ms. Check that the recording missed no pauses.
+      Warning: long.txt: one gap, 2000000, is 74.07% of the recorded time. Check that it's real.
+
+      """
+  })
+}
