@@ -424,7 +424,7 @@ test "the report warns exactly when going through the gaps finds a rival that sa
     best = rivals.min_by(rival => (drawn.spent(gaps, rival), -rival.micros())) else chosen
     totals = [best, chosen, current].map(timeout => drawn.spent(gaps, timeout))
     saved = totals[1] - totals[0]
-    doubts = doubts_by_hand("", gaps)
+    doubts = doubts_by_hand("", gaps, chosen, current)
     if saved * 100 <= totals[1] * 2 {
       expect final_warnings(run) == doubts
       return
@@ -912,7 +912,7 @@ test "a fleet is warned exactly when going through its gaps finds a rival that s
     }
 
     fractions = [best, chosen, current].map(timeout => drawn.spent_by_fleet(recordings, timeout))
-    doubts = fleet_doubts_by_hand(recordings.map(recording => recording.gaps()))
+    doubts = fleet_doubts_by_hand(recordings.map(recording => recording.gaps()), chosen, current)
     if fractions[0].0.mul_int(100).compare(fractions[1].0.mul_int(98)) >= 0 {
       expect final_warnings(run) == doubts
       return
@@ -1361,7 +1361,7 @@ fn final_warnings(run: CommandResult) -> List<Text> {
 }
 
 // A slow model of the warnings about one recording, which goes through its gaps.
-fn doubts_by_hand(label: Str, gaps: [Int]) -> List<Text> {
+fn doubts_by_hand(label: Str, gaps: [Int], chosen: Duration, current: Duration) -> List<Text> {
   var lines = List<Text>()
   for gap in gaps {
     if gap <= gaps.sum() - gap { continue }
@@ -1371,14 +1371,26 @@ fn doubts_by_hand(label: Str, gaps: [Int]) -> List<Text> {
     )
   }
 
+  if chosen > current and gaps.all(gap => gap < chosen.micros()) {
+    name = units.exact_time(chosen)
+    lines.push(
+      "Warning: {label}no gap is as long as {name}. Check that the recording missed no pauses."
+    )
+  }
+
   lines
 }
 
 // The recordings are saved under their indexes.
-fn fleet_doubts_by_hand(recordings: [List<Int>]) -> List<Text> {
+fn fleet_doubts_by_hand(
+  recordings: [List<Int>],
+  chosen: Duration,
+  current: Duration,
+) -> List<Text> {
   var lines = List<Text>()
   for index, gaps in recordings {
-    lines += doubts_by_hand(if recordings.size == 1 { "" } else { "{index}.txt: " }, gaps)
+    label = if recordings.size == 1 { "" } else { "{index}.txt: " }
+    lines += doubts_by_hand(label, gaps, chosen, current)
   }
 
   lines
@@ -1409,7 +1421,8 @@ test "a report ends with just the doubts that going through each recording's gap
     "{index}.txt --devices {recordings[index].drawn.devices}"
   })
 
-  timeouts = "--min-timeout 0s --max-timeout {longest_step * 10ms} --current {current_step * 10ms}"
+  (range, current) = (Range { shortest: 0s, longest: longest_step * 10ms }, current_step * 10ms)
+  timeouts = "--min-timeout 0s --max-timeout {range.longest} --current {current}"
   with_tool(() => {
     for index, recording in recordings {
       write_file("{index}.txt", recording.gaps().map(gap => "{gap}\n").join(""))
@@ -1418,7 +1431,11 @@ test "a report ends with just the doubts that going through each recording's gap
     run = sleepfit("{files.join(" ")} {timeouts}")
     expect run.exit_code == 0 and run.stderr == ""
 
-    expected = fleet_doubts_by_hand(recordings.map(recording => recording.gaps()))
+    chosen = choice.default_candidates(range, current).first_where(timeout => {
+      run.stdout.contains("\nChosen:  {units.exact_time(timeout)} ")
+    }) else panic("a candidate is chosen")
+
+    expected = fleet_doubts_by_hand(recordings.map(recording => recording.gaps()), chosen, current)
     has_objection = run.stdout.contains("\nWarning: on the recorded gaps themselves")
     expect final_warnings(run)[(if has_objection { 2 } else { 0 })..] == expected
   })
@@ -1507,5 +1524,15 @@ test "a fleet's recordings are doubted in order, by each gap's own length" with 
       Warning: long.txt: one gap, 2000000, is 74.07% of the recorded time. Check that it's real.
 
       """
+  })
+}
+
+test "only a timeout above both the current one and every gap suggests missed pauses"
+    with scenarios {
+  (gap, current) = (each(59_999, 60_000, 60_001), each(59_999us, 60ms, 60_001us))
+  with_tool(() => {
+    run = sleepfit("--candidate 60ms --current {current}", input: "{gap}\n{gap}\n")
+    expect run.exit_code == 0
+    expect run.stdout.contains("no gap is as long as 60ms") == (gap == 59_999 and current < 60ms)
   })
 }
