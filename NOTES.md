@@ -19,7 +19,9 @@
 12. The order in which I name the recordings, with their devices, changes no figure, choice or warning. It only orders the lines that are about each recording.
 13. One recording gets the same report and messages, however many devices it stands for.
 14. With `--step`, any timeout that I'm told to change to is a multiple of the step.
-15. Each recording gets a warning exactly when its longest gap is more than half of the sum of its gaps. That gap is still used, and the warning changes no other line, nor the exit code.
+15. Each recording gets the warning about one gap exactly when its longest gap is more than half of the sum of its gaps. That gap is still used.
+16. Each recording gets the warning about missed pauses exactly when the chosen timeout is longer than the current setting, and than every one of its gaps.
+17. Those two warnings go by each gap's own length, and never change the choice, another line of the report or the exit code.
 
 ## Other rules
 - The user gives the time that waking takes, as `--wake-latency`.
@@ -44,6 +46,7 @@
 - There's no report if the recorded cost of a rival or of the current setting overflows, even if there would have been no warning. The cost is a mean, so a sum that's too large for a float doesn't count.
 - A fit is poor if its chance of sleeping is off the recording's by more than 5 percentage points at some bucket's end, and by more than chance explains. The warning doesn't change the exit code.
 - One gap's share of the recorded time is printed as 100.00% only if every other gap is 0. A share that's a hair above half is printed as 50.00%.
+- The warning about missed pauses compares the choice with `--current` even if that's outside the allowed range. In a fleet it goes by the fleet's choice, and not by a recording's `own timeout`.
 - A bad `--devices` is refused even with one recording. If no recording is named, standard input counts as one.
 - A fleet's recordings are read in the order given. The first that can't be used ends the run, and the rest aren't read.
 - A file that's named twice counts as two recordings.

@@ -112,6 +112,7 @@ test "a whole report" with scenarios {
         Current: 20us costs 74.42 uJ per gap, and sleeps in 14.86% of gaps.
         Changing to 50us saves 70.05 uJ per gap (94.13%).
         Warning: one gap, 26, is 65.00% of the recorded time. Check that it's real.
+        Warning: no gap is as long as 50us. Check that the recording missed no pauses.
 
         """,
     }
@@ -125,6 +126,10 @@ fn one_gap_warning(gap: Gap, share: Str) -> Text {
   "Warning: one gap, {gap}, is {share} of the recorded time. Check that it's real."
 }
 
+fn missed_pauses_warning(timeout: Str) -> Text {
+  "Warning: no gap is as long as {timeout}. Check that the recording missed no pauses."
+}
+
 test "the advice says when to keep the setting, and when a change doesn't pay" with scenarios {
   with_tool(() => {
     kept = sleepfit("--current 1ms", input: long_gaps)
@@ -135,8 +140,11 @@ test "the advice says when to keep the setting, and when a change doesn't pay" w
     expect forced.contains("outside the allowed range.\nChanging to 1ms adds 9.7")
 
     free = "--idle-power 0 --sleep-power 0 --transition-energy 0 --latency-price 0"
-    expect ending(sleepfit("{free} gaps"))
-      == ["Changing to 2s makes no difference to the cost.", one_gap_warning(2000, "95.24%")]
+    expect ending(sleepfit("{free} gaps")) == [
+      "Changing to 2s makes no difference to the cost.",
+      one_gap_warning(2000, "95.24%"),
+      missed_pauses_warning("2s"),
+    ]
   })
 }
 
@@ -165,8 +173,11 @@ test "the best setting isn't given up for a rounding error" with scenarios {
 test "if sleeping changes nothing, every timeout ties and the longest is chosen" with scenarios {
   with_tool(() => {
     no_effect = "--sleep-power 10.5 --transition-energy 0 --latency-price 0"
-    expect ending(sleepfit(no_effect, input: "1000\n"))
-      == ["Changing to 2s makes no difference to the cost.", one_gap_warning(1000, "100.00%")]
+    expect ending(sleepfit(no_effect, input: "1000\n")) == [
+      "Changing to 2s makes no difference to the cost.",
+      one_gap_warning(1000, "100.00%"),
+      missed_pauses_warning("2s"),
+    ]
   })
 }
 

@@ -165,12 +165,17 @@ fn closing(choice: Choice, range: Range, objection: Objection?, basis: Basis) ->
 }
 
 // `label` says which of a fleet's recordings they're about.
-fn doubts(recording: Recording, label: Str) -> Text {
+fn doubts(recording: Recording, choice: Choice, label: Str) -> Text {
   var text = ""
   if doubt.dominant_gap(recording.tally) is some(gap) {
     share = units.share(gap, recording.tally.micros())
     text += "Warning: {label}one gap, {gap}, is {share} of the recorded time."
       + " Check that it's real.\n"
+  }
+
+  if doubt.may_have_missed_pauses(recording.tally, choice.best.timeout, choice.current.timeout) {
+    text += "Warning: {label}no gap is as long as {units.exact_time(choice.best.timeout)}."
+      + " Check that the recording missed no pauses.\n"
   }
 
   text
@@ -188,7 +193,7 @@ pub fn whole(
   [
     recording_and_fit(recording, mixture),
     curve(choice, :per_gap),
-    closing(choice, range, objection, :per_gap) + doubts(recording, ""),
+    closing(choice, range, objection, :per_gap) + doubts(recording, choice, ""),
   ].join("\n")
 }
 
@@ -209,6 +214,7 @@ pub fn for_fleet(
   sections.push(curve(advice.choice, :per_second))
   sections.push(stakes(members, advice.stakes))
   sections.push(closing(advice.choice, range, objection, :per_second))
-  warnings = members.map(member => doubts(member.recording, "{shown_name(member)}: "))
+  warnings =
+    members.map(member => doubts(member.recording, advice.choice, "{shown_name(member)}: "))
   sections.join("\n") + warnings.join("")
 }
