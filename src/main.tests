@@ -1547,3 +1547,80 @@ test "only a timeout above both the current one and every gap suggests missed pa
     expect run.stdout.contains("no gap is as long as 60ms") == (gap == 59_999 and current < 60ms)
   })
 }
+
+// From 50 ms up, the chance of sleeping is too small to show in a cost.
+test "a setting that ties with every longer timeout is kept" with scenarios {
+  with_tool(() => {
+    run = sleepfit("--min-timeout 10ms --max-timeout 60s --current 50ms", bursts(1000, 1000.0))
+    expect run.exit_code == 0 and run.stderr == ""
+    expect run.stdout.ends_with("""
+            60s   0.00%  10.50          0           0          0  10.50
+
+      Chosen:  50ms costs 10.50 uJ per gap, and sleeps in <0.01% of gaps.
+      Current: 50ms costs 10.50 uJ per gap, and sleeps in <0.01% of gaps.
+      Keep the current timeout.
+
+      """)
+  })
+}
+
+test "a fleet keeps a setting that ties, and so does each of its recordings" with scenarios {
+  with_tool(() => {
+    write_file("a.txt", bursts(200, 1000.0))
+    write_file("b.txt", bursts(100, 500.0))
+    run = sleepfit("a.txt b.txt --min-timeout 10ms --max-timeout 200ms --current 80ms")
+    expect run.exit_code == 0 and run.stderr == ""
+    expect fleet_part(run) == """
+        timeout   idle      sleep  transition   latency  total
+           10ms  10500    0.01109       8.895     2.224  10511
+           12ms  10500   0.001494       1.198    0.2996  10501
+           15ms  10500   7.389e-5     0.05925   0.01481  10500
+           20ms  10500   4.922e-7   0.0003947  9.866e-5  10500
+           25ms  10500   3.279e-9    2.629e-6  6.572e-7  10500
+           30ms  10500  2.184e-11    1.751e-8  4.378e-9  10500
+           40ms  10500     <1e-12      <1e-12    <1e-12  10500
+           50ms  10500     <1e-12      <1e-12    <1e-12  10500
+           60ms  10500     <1e-12      <1e-12    <1e-12  10500
+           80ms  10500     <1e-12      <1e-12    <1e-12  10500  <- chosen, current
+          100ms  10500     <1e-12      <1e-12    <1e-12  10500
+          120ms  10500     <1e-12      <1e-12    <1e-12  10500
+          150ms  10500     <1e-12      <1e-12    <1e-12  10500
+          200ms  10500     <1e-12      <1e-12    <1e-12  10500
+
+      Expected cost for each recording, in uJ per second
+        devices  sleeps  chosen  current  own timeout  own cost  recording
+              1  <0.01%   10500    10500         80ms     10500  a.txt
+              1  <0.01%   10500    10500         80ms     10500  b.txt
+
+      Chosen:  80ms costs 10500 uJ per second.
+      Current: 80ms costs 10500 uJ per second.
+      Keep the current timeout.
+
+      """
+  })
+}
+
+test "a setting between steps is kept on a tie, with a row of its own" with scenarios {
+  timeouts = "--min-timeout 10ms --max-timeout 200ms --current 85ms --step 20ms"
+  with_tool(() => {
+    run = sleepfit(timeouts, bursts(1000, 1000.0))
+    expect run.exit_code == 0 and run.stderr == ""
+    expect priced_part(run) == """
+        timeout  sleeps   idle     sleep  transition   latency  total
+           20ms  <0.01%  10.50  1.031e-9    8.249e-7  2.062e-7  10.50
+           40ms  <0.01%  10.50    <1e-12      <1e-12    <1e-12  10.50
+           60ms  <0.01%  10.50    <1e-12      <1e-12    <1e-12  10.50
+           80ms  <0.01%  10.50    <1e-12      <1e-12    <1e-12  10.50
+           85ms  <0.01%  10.50    <1e-12      <1e-12    <1e-12  10.50  <- chosen, current
+          100ms  <0.01%  10.50    <1e-12      <1e-12    <1e-12  10.50
+          120ms  <0.01%  10.50    <1e-12      <1e-12    <1e-12  10.50
+          160ms  <0.01%  10.50    <1e-12      <1e-12    <1e-12  10.50
+          200ms  <0.01%  10.50    <1e-12      <1e-12    <1e-12  10.50
+
+      Chosen:  85ms costs 10.50 uJ per gap, and sleeps in <0.01% of gaps.
+      Current: 85ms costs 10.50 uJ per gap, and sleeps in <0.01% of gaps.
+      Keep the current timeout.
+
+      """
+  })
+}
