@@ -259,6 +259,12 @@ spec fn is_keepable(options: Options, timeout: Time) -> Bool {
   options.step is not none and options.candidates.is_empty() and timeout == options.current
 }
 
+// The current setting is allowed, and the user hasn't listed candidates that leave it out.
+spec fn is_free_to_stay(options: Options) -> Bool {
+  allows(options, options.current)
+    and (options.candidates.is_empty() or is_candidate(options, options.current))
+}
+
 // The user can send it, or has it already.
 spec fn is_reachable(options: Options, timeout: Time) -> Bool {
   step = options.step else return true
@@ -326,9 +332,9 @@ fn advise(options: Options, recording: Recording) -> Advice {
     }
   }
 
-  // A user who lists no candidates is never told to leave an allowed setting for a costlier one.
-  claim if succeeds and options.candidates.is_empty() and allows(options, options.current) {
-    result.choice.best.total <= result.choice.current.total
+  // The user is never told to change for no gain, unless their own list or range forces it.
+  claim if succeeds and is_free_to_stay(options) and result.choice.best.timeout != options.current {
+    result.choice.best.total < result.choice.current.total
   }
 
   (device, range, current) = (options.device(), options.range(), options.current)
@@ -462,15 +468,27 @@ fn advise_fleet(options: Options, members: [Member]) -> FleetAdvice {
     }
   }
 
-  // A user who lists no candidates is never told to leave an allowed setting for a costlier one.
-  claim if succeeds and options.candidates.is_empty() and allows(options, options.current) {
-    result.choice.best.total <= result.choice.current.total
+  // The user is never told to change for no gain, unless their own list or range forces it.
+  claim if succeeds and is_free_to_stay(options) and result.choice.best.timeout != options.current {
+    result.choice.best.total < result.choice.current.total
   }
 
   // A recording's own timeout is an allowed candidate, even if the fleet keeps its setting.
   claim if succeeds {
     every stake in result.stakes {
       is_candidate(options, stake.own.timeout) and allows(options, stake.own.timeout)
+    }
+  }
+
+  // If the current setting is one too, a recording's own timeout is another only for a gain.
+  claim if succeeds
+      and is_candidate(options, options.current)
+      and allows(options, options.current) {
+    result.stakes.size == result.models.size and every index, model in result.models {
+      own = result.stakes[index].own.timeout
+      own == options.current
+        or cost_of(options, model.mixture, own).total
+          < cost_of(options, model.mixture, options.current).total
     }
   }
 
