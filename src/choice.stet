@@ -93,7 +93,7 @@ fn allowed_in_order(range: Range, candidates: [Time]) -> List<Time> {
   timeouts
 }
 
-// A tie goes to the longer timeout, which delays fewer requests.
+// Of those that tie, the longest timeout delays the fewest requests.
 fn last_cheapest(curve: [Cost]) -> Int? {
   claim (result is none) == curve.is_empty()
   claim if result is some(best) {
@@ -121,7 +121,9 @@ pub table Refusal | message: LogLine {
 // `curve` has the cost of each allowed candidate, shortest first.
 pub data Choice { curve: List<Cost>, best: Cost, current: Cost }
 
-pub fn Choice.costs_more_than_current(self) -> Bool { @best.total > @current.total }
+pub fn Choice.changes_for_no_gain(self) -> Bool {
+  @best.timeout != @current.timeout and @best.total >= @current.total
+}
 
 pub fn choose(
   device: Device,
@@ -153,8 +155,15 @@ pub fn choose(
     }
   }
 
-  // One that's just as cheap is no longer than the choice.
-  claim if succeeds {
+  // A tie goes to the current setting if that's an allowed candidate, and otherwise to the longest.
+  claim if succeeds
+      and result.best.timeout != current
+      and candidates.has(current)
+      and range.allows(current) {
+    result.best.total < result.current.total
+  }
+
+  claim if succeeds and result.best.timeout != current {
     every timeout in candidates {
       if result.best.timeout < timeout <= range.longest {
         result.best.total < device.expected_cost(mixture, timeout).total
@@ -196,10 +205,12 @@ pub fn choose_by(
   timeouts = allowed_in_order(range, candidates)
   curve = timeouts.map(price)
   current_cost = price(current)
-  best = curve[last_cheapest(curve) else fail Refusal.none_allowed]
+  cheapest = curve[last_cheapest(curve) else fail Refusal.none_allowed]
   if not (curve.all(cost => cost.total.is_finite()) and current_cost.total.is_finite()) {
     fail Refusal.overflow
   }
 
-  Choice { curve, best, current: current_cost }
+  // A change takes a firmware update, so the current setting wins a tie.
+  keeps_current = timeouts.has(current) and current_cost.total <= cheapest.total
+  Choice { curve, best: if keeps_current { current_cost } else { cheapest }, current: current_cost }
 }

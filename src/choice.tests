@@ -2,8 +2,13 @@ import ./samples { mixture_of, sensor }
 
 const wide = Range { shortest: 1ms, longest: 10s }
 
-fn best_for(parts: [(F64, F64)], range: Range = wide, device: Device = sensor) -> Duration {
-  choose(device, mixture_of(parts), range, default_candidates(range, 1s), 1s).best.timeout
+fn best_for(
+  parts: [(F64, F64)],
+  range: Range = wide,
+  device: Device = sensor,
+  current: Time = 1s,
+) -> Duration {
+  choose(device, mixture_of(parts), range, default_candidates(range, current), current).best.timeout
 }
 
 // One exponential has no memory, so waiting tells the device nothing.
@@ -13,13 +18,13 @@ test "gaps that repay a wake-up call for the shortest timeout" {
 
 test "gaps that don't call for the longest" {
   expect best_for([(1.0, 40_000.0)], Range { shortest: 1ms, longest: 333ms }) == 333ms
-  for mean in 100..50_000 by 100 { expect best_for([(1.0, F64(mean))]) == 10s }
+  for mean in 100..50_000 by 100 { expect best_for([(1.0, F64(mean))], current: 1ms) == 10s }
 }
 
 // The cost is least where the mixture's hazard rate falls to one in 50 ms, which is at 21.7 ms.
 test "bursts are waited out" { expect best_for([(0.9, 4500.0), (0.1, 250_000.0)]) == 20ms }
 
-test "a tie goes to the longer timeout" {
+test "a tie goes to an allowed current setting, or else to the longest timeout" {
   free = Device {
     idle_power: 0.0,
     sleep_power: 0.0,
@@ -28,7 +33,8 @@ test "a tie goes to the longer timeout" {
     latency_price: 0.0,
   }
 
-  expect best_for([(1.0, 1000.0)], device: free) == 10s
+  expect best_for([(1.0, 1000.0)], device: free) == 1s
+  expect best_for([(1.0, 1000.0)], device: free, current: each(0s, 11s)) == 10s
 }
 
 test "the curve has each allowed candidate once, in order" {
@@ -67,14 +73,16 @@ test "the first decade has those that are whole microseconds" {
     == [0us, 1us, 2us, 3us, 4us, 5us, 6us, 8us, 10us]
 }
 
-test "any range has a choice, which is no worse than an allowed setting" (
+test "any range has a choice, which leaves an allowed setting only for a gain" (
   range: Range,
   current: Time,
 ) {
   mixture = mixture_of([(0.9, 4500.0), (0.1, 250_000.0)])
   choice = choose(sensor, mixture, range, default_candidates(range, current), current)
   expect range.allows(choice.best.timeout)
-  if range.allows(current) { expect choice.best.total <= choice.current.total }
+  if range.allows(current) {
+    expect choice.best == choice.current or choice.best.total < choice.current.total
+  }
 }
 
 test "a candidate moves to the nearest multiple within the range, and a tie to the longer" {

@@ -57,23 +57,25 @@ fn has_finite_parts(cost: Cost) -> Bool {
   [cost.idle, cost.sleep, cost.transition, cost.latency].all(part => part.is_finite())
 }
 
-// No allowed candidate is cheaper, or longer and just as cheap.
+// No allowed candidate is cheaper. A change is to the longest of those that tie.
 spec fn is_cheapest(
   best: Cost,
   device: Device,
   models: [Model],
   range: Range,
   candidates: [Time],
+  current: Time,
 ) -> Bool {
   every timeout in candidates {
     if range.allows(timeout) {
       total = expected_cost(device, models, timeout).total
-      best.total < total or (best.total == total and timeout <= best.timeout)
+      best.total < total
+        or (best.total == total and (best.timeout == current or timeout <= best.timeout))
     }
   }
 }
 
-spec fn beats_all(
+spec fn is_unbeaten(
   current: Time,
   device: Device,
   models: [Model],
@@ -82,7 +84,7 @@ spec fn beats_all(
 ) -> Bool {
   every timeout in candidates {
     if range.allows(timeout) {
-      expected_cost(device, models, current).total < expected_cost(device, models, timeout).total
+      expected_cost(device, models, current).total <= expected_cost(device, models, timeout).total
     }
   }
 }
@@ -147,7 +149,14 @@ fn choose(
     candidates.has(result.best.timeout) and is_priced(result, device, models, range, current)
   }
 
-  claim if succeeds { is_cheapest(result.best, device, models, range, candidates) }
+  claim if succeeds {
+    is_cheapest(result.best, device, models, range, candidates, current)
+  }
+
+  claim if succeeds and candidates.has(current) and range.allows(current) {
+    result.best.timeout == current or result.best.total < result.current.total
+  }
+
   claim if succeeds { is_curve(result.curve, device, models, range, candidates) }
 
   found =
@@ -175,7 +184,7 @@ pub fn Member.model(self) -> Model {
   Model { devices: @devices, mixture: fitting.fit(@recording.histogram.occupied()) }
 }
 
-// With `may_keep_current`, the fleet keeps its setting if that's cheaper than every candidate.
+// With `may_keep_current`, the fleet keeps its setting unless some candidate is cheaper.
 pub fn advise(
   device: Device,
   models: [Model],
@@ -196,7 +205,7 @@ pub fn advise(
   }
 
   claim if succeeds {
-    is_cheapest(result.choice.best, device, models, range, candidates)
+    is_cheapest(result.choice.best, device, models, range, candidates, current)
       and is_curve(
         result.choice.curve,
         device,
@@ -207,19 +216,19 @@ pub fn advise(
   }
 
   claim if succeeds { is_priced(result.choice, device, models, range, current) }
-  claim if succeeds and may_keep_current and range.allows(current) {
-    result.choice.best.total <= result.choice.current.total
+  claim if succeeds and (may_keep_current or candidates.has(current)) and range.allows(current) {
+    result.choice.best.timeout == current or result.choice.best.total < result.choice.current.total
   }
 
   claim if succeeds and not candidates.has(result.choice.best.timeout) {
     may_keep_current
       and result.choice.best.timeout == current
-      and beats_all(current, device, models, range, candidates)
+      and is_unbeaten(current, device, models, range, candidates)
   }
 
   var found = choose(device, models, range, candidates, current)
-  if may_keep_current and found.costs_more_than_current() {
-    prove beats_all(current, device, models, range, candidates)
+  if may_keep_current and found.changes_for_no_gain() {
+    prove is_unbeaten(current, device, models, range, candidates)
     found = choose(device, models, range, candidates + [current], current)
     prove if range.allows(current) { found.best.total <= found.current.total }
     prove if range.allows(current) { found.best.timeout == current }

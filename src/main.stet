@@ -126,8 +126,8 @@ fn Options.candidates_to_price(self) -> List<Time> {
   choice.in_steps(@range(), step, @candidates_or_defaults())
 }
 
-// A user who lists no candidates is never told to leave an allowed setting for a costlier one. A
-// step can move that setting out of the candidates, so it's put back if it beats them all.
+// A user who lists no candidates is never told to leave an allowed setting for no gain. A step can
+// move that setting out of the candidates, so it's put back if none of them costs less.
 fn Options.may_keep_current(self) -> Bool { @candidates.is_empty() and @range().allows(@current) }
 
 // The current setting is tried on the recorded gaps even if it isn't a candidate.
@@ -293,12 +293,12 @@ fn advise(options: Options, recording: Recording) -> Advice {
       and identical(result.choice.current, cost_of(options, result.mixture, options.current))
   }
 
-  // The choice is allowed. It's a candidate, or else a current setting that beats them all.
+  // The choice is allowed. It's a candidate, or else a current setting that none of them beats.
   claim if succeeds { allows(options, result.choice.best.timeout) }
   claim if succeeds and not is_candidate(options, result.choice.best.timeout) {
     is_keepable(options, result.choice.best.timeout) and every timeout: Time {
       if is_candidate(options, timeout) and allows(options, timeout) {
-        result.choice.best.total < cost_of(options, result.mixture, timeout).total
+        result.choice.best.total <= cost_of(options, result.mixture, timeout).total
       }
     }
   }
@@ -306,13 +306,15 @@ fn advise(options: Options, recording: Recording) -> Advice {
   // The user is never told to change to a timeout that they can't send.
   claim if succeeds { is_reachable(options, result.choice.best.timeout) }
 
-  // No allowed candidate is cheaper, or longer and just as cheap.
+  // No allowed candidate is cheaper. A change is to the longest of those that tie.
   claim if succeeds {
     every timeout: Time {
       if is_candidate(options, timeout) and allows(options, timeout) {
         total = cost_of(options, result.mixture, timeout).total
         result.choice.best.total < total
-          or (result.choice.best.total == total and timeout <= result.choice.best.timeout)
+          or (result.choice.best.total == total
+            and (result.choice.best.timeout == options.current
+              or timeout <= result.choice.best.timeout))
       }
     }
   }
@@ -343,10 +345,10 @@ fn advise(options: Options, recording: Recording) -> Advice {
   prove every timeout in candidates { is_reachable(options, timeout) }
   mixture = fitting.fit(recording.histogram.occupied())
   var found = choice.choose(device, mixture, range, candidates, current)
-  if options.may_keep_current() and found.costs_more_than_current() {
+  if options.may_keep_current() and found.changes_for_no_gain() {
     prove every timeout in candidates {
       if range.allows(timeout) {
-        found.current.total < cost_of(options, mixture, timeout).total
+        found.current.total <= cost_of(options, mixture, timeout).total
       }
     }
 
@@ -429,12 +431,12 @@ fn advise_fleet(options: Options, members: [Member]) -> FleetAdvice {
       and identical(result.choice.current, fleet_cost_of(options, result.models, options.current))
   }
 
-  // The choice is allowed. It's a candidate, or else a current setting that beats them all.
+  // The choice is allowed. It's a candidate, or else a current setting that none of them beats.
   claim if succeeds { allows(options, result.choice.best.timeout) }
   claim if succeeds and not is_candidate(options, result.choice.best.timeout) {
     is_keepable(options, result.choice.best.timeout) and every timeout: Time {
       if is_candidate(options, timeout) and allows(options, timeout) {
-        result.choice.best.total < fleet_cost_of(options, result.models, timeout).total
+        result.choice.best.total <= fleet_cost_of(options, result.models, timeout).total
       }
     }
   }
@@ -442,13 +444,15 @@ fn advise_fleet(options: Options, members: [Member]) -> FleetAdvice {
   // The user is never told to change to a timeout that they can't send.
   claim if succeeds { is_reachable(options, result.choice.best.timeout) }
 
-  // No allowed candidate is cheaper, or longer and just as cheap.
+  // No allowed candidate is cheaper. A change is to the longest of those that tie.
   claim if succeeds {
     every timeout: Time {
       if is_candidate(options, timeout) and allows(options, timeout) {
         total = fleet_cost_of(options, result.models, timeout).total
         result.choice.best.total < total
-          or (result.choice.best.total == total and timeout <= result.choice.best.timeout)
+          or (result.choice.best.total == total
+            and (result.choice.best.timeout == options.current
+              or timeout <= result.choice.best.timeout))
       }
     }
   }

@@ -130,6 +130,9 @@ fn missed_pauses_warning(timeout: Str) -> Text {
   "Warning: no gap is as long as {timeout}. Check that the recording missed no pauses."
 }
 
+// Every timeout ties for this device.
+const free = "--idle-power 0 --sleep-power 0 --transition-energy 0 --latency-price 0"
+
 test "the advice says when to keep the setting, and when a change doesn't pay" with scenarios {
   with_tool(() => {
     kept = sleepfit("--current 1ms", input: long_gaps)
@@ -139,8 +142,7 @@ test "the advice says when to keep the setting, and when a change doesn't pay" w
     forced = sleepfit("--current 0s", input: long_gaps).stdout
     expect forced.contains("outside the allowed range.\nChanging to 1ms adds 9.7")
 
-    free = "--idle-power 0 --sleep-power 0 --transition-energy 0 --latency-price 0"
-    expect ending(sleepfit("{free} gaps")) == [
+    expect ending(sleepfit("{free} --candidate 1s --candidate 2s gaps")) == [
       "Changing to 2s makes no difference to the cost.",
       one_gap_warning(2000, "95.24%"),
       missed_pauses_warning("2s"),
@@ -170,10 +172,17 @@ test "the best setting isn't given up for a rounding error" with scenarios {
   })
 }
 
-test "if sleeping changes nothing, every timeout ties and the longest is chosen" with scenarios {
+test "if sleeping changes nothing, an allowed candidate is kept, or else the longest is chosen"
+    with scenarios {
   with_tool(() => {
     no_effect = "--sleep-power 10.5 --transition-energy 0 --latency-price 0"
-    expect ending(sleepfit(no_effect, input: "1000\n")) == [
+    for listed in ["", "--candidate 2s --candidate 500ms --candidate 1ms"] {
+      expect ending(sleepfit("{no_effect} {listed}", input: "1000\n"))
+        == ["Keep the current timeout.", one_gap_warning(1000, "100.00%")]
+    }
+
+    expect ending(sleepfit("{no_effect} --current 0s", input: "1000\n")) == [
+      "The current timeout is outside the allowed range.",
       "Changing to 2s makes no difference to the cost.",
       one_gap_warning(1000, "100.00%"),
       missed_pauses_warning("2s"),
@@ -1180,14 +1189,16 @@ test "a setting between steps is kept if every moved candidate costs more" with 
   })
 }
 
-test "a setting between steps is moved if a multiple is as cheap" with scenarios {
+test "a setting between steps is moved only for a gain, unless the candidates are listed"
+    with scenarios {
   timeouts = "--min-timeout 10ms --max-timeout 75ms --current 73ms --step 10ms"
-  free = "--idle-power 0 --sleep-power 0 --transition-energy 0 --latency-price 0"
   with_tool(() => {
     run = sleepfit(timeouts, bursts_and_pauses())
     expect run.stdout.contains("\n     70ms ") and not run.stdout.contains("<- current")
     expect ending(run) == ["Changing to 20ms saves 38.68 uJ per gap (26.37%)."]
     expect ending(sleepfit("{timeouts} {free}", bursts_and_pauses()))
+      == ["Keep the current timeout."]
+    expect ending(sleepfit("{timeouts} {free} --candidate 73ms", bursts_and_pauses()))
       == ["Changing to 70ms makes no difference to the cost."]
   })
 }
@@ -1269,7 +1280,7 @@ fn own_timeouts(run: CommandResult) -> List<Text> {
   rows.map(row => "{row.words().list()[4]}")
 }
 
-test "a step gives the report for the moved candidates, unless that's a change for the worse" (
+test "a step gives the report for the moved candidates, unless that's a change for no gain" (
   drawn: DrawnTimeouts,
   recordings: DrawnFleet,
 ) with scenarios {
@@ -1287,8 +1298,8 @@ test "a step gives the report for the moved candidates, unless that's a change f
     fleet_arguments(recordings, List.filled_by(recordings.size, index => index)),
   )
 
-  common =
-    "{files} --min-timeout {range.shortest} --max-timeout {range.longest} --current {current}"
+  common = "{files} {each("", free)} --current {current}"
+    + " --min-timeout {range.shortest} --max-timeout {range.longest}"
   with_recordings(() => {
     write_file("pauses.txt", bursts_and_pauses())
     write_fleet(recordings)
@@ -1303,7 +1314,9 @@ test "a step gives the report for the moved candidates, unless that's a change f
     by_hand = sleepfit("{common}{as_candidates(moved + left_out)}")
     expect by_hand.exit_code == 0
     is_protected = listed.is_empty() and range.shortest <= current <= range.longest
-    if not (is_protected and by_hand.stdout.contains("is as cheap as the current timeout.")) {
+    gains_nothing = by_hand.stdout.contains("is as cheap as the current timeout.")
+      or by_hand.stdout.contains("makes no difference to the cost.")
+    if not (is_protected and gains_nothing) {
       expect run == by_hand
       return
     }
@@ -1622,5 +1635,16 @@ test "a setting between steps is kept on a tie, with a row of its own" with scen
       Keep the current timeout.
 
       """
+  })
+}
+
+test "an own timeout is a multiple, even if a setting between steps ties" with scenarios {
+  timeouts = "--min-timeout 10ms --max-timeout 200ms --step 20ms"
+  with_recordings(() => {
+    for (current, own) in [("85ms", "200ms"), ("80ms", "80ms")] {
+      run = sleepfit("short.txt slow.txt {free} {timeouts} --current {current}")
+      expect ending(run) == ["Keep the current timeout."]
+      expect own_timeouts(run) == ["{own}", "{own}"]
+    }
   })
 }
