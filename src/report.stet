@@ -1,6 +1,7 @@
 // Words the results.
 import printf
 import unicode { Align }
+import ./buckets { Gap }
 import ./choice { Choice, Range }
 import ./doubt
 import ./energy { Cost }
@@ -164,8 +165,17 @@ fn closing(choice: Choice, range: Range, objection: Objection?, basis: Basis) ->
   comparison(choice, range, basis) + (objection.map(found => warning(found, basis)) else "")
 }
 
+spec fn is_doubtful(gaps: [Gap], choice: Choice) -> Bool {
+  (any gap in gaps { 2 * gap > gaps.sum() })
+    or (choice.best.timeout > choice.current.timeout
+      and every gap in gaps { gap < choice.best.timeout.micros() })
+}
+
 // `label` says which of a fleet's recordings they're about.
 fn doubts(recording: Recording, choice: Choice, label: Str) -> Text {
+  // Both checks are of this recording, and the text is empty only if both pass.
+  claim result.is_empty() == not is_doubtful(recording.histogram.gaps, choice)
+
   var text = ""
   if doubt.dominant_gap(recording.tally) is some(gap) {
     share = units.share(gap, recording.tally.micros())

@@ -18,6 +18,8 @@ pub type Tally {
   claim @timeouts.is_sorted() and @bands.size == @timeouts.size + 1
   claim @bands.sum(band => band.count) == @gaps.size
   claim @bands.sum(band => band.micros) == @gaps.sum()
+  claim every gap in @gaps { gap <= @longest }
+  claim if @gaps.is_empty() { @longest == 0 } else { @gaps.has(@longest) }
   claim every index, timeout in @timeouts {
     @bands[..index + 1].sum(band => band.count) == @gaps.count(gap => gap < timeout.micros())
   }
