@@ -57,7 +57,8 @@ awk 'function spread(count, mean) {
   | sleepfit --min-timeout 1ms --max-timeout 2s "$@" > out
 expect_line '^Read 5,000,000 gaps'
 expect_line '^  1,000,000,000 .* 20ms .*  -$'
-expect_line ' 2s .*  unit1$'
+expect_line ' 500ms .*  unit1$'
+expect_line ' 2s .*  unit30$'
 expect_line ' 1ms .*  unit300$'
 expect_line '^Chosen:  20ms costs .* uJ per second\.$'
 
@@ -74,3 +75,15 @@ expect_line '^Chosen:  21ms costs .* uJ per second\.$'
 sleepfit --min-timeout 0s --max-timeout 262800000h unit1 > unmoved
 sleepfit --min-timeout 0s --max-timeout 262800000h --step 1us unit1 > out
 cmp unmoved out
+
+# Five million gaps of 1 ms, and one that's a microsecond longer than all of them together.
+awk 'BEGIN { for (i = 0; i < 5000000; i++) print 1000; print "5000000001" }' \
+  | sleepfit --min-timeout 1ms --max-timeout 2h --candidate 2h > out
+expect_line '^Warning: one gap, 5000000001, is 50\.00% of the recorded time\.'
+expect_line '^Warning: no gap is as long as 7200s\.'
+
+# Every recording of the fleet is checked, and none has a gap of a minute.
+sleepfit --min-timeout 1ms --max-timeout 60s --candidate 60s unit* > out
+printf 'Warning: %s: no gap is as long as 60s. Check that the recording missed no pauses.\n' unit* \
+  > expected
+tail -n 300 out | cmp - expected
