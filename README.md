@@ -3,7 +3,7 @@
 Picks the timeout after which a battery device should enter deep sleep. It buckets a recording of idle gaps, fits a mixture of exponentials by gradient descent, and chooses the candidate timeout with the lowest expected energy. Given several recordings, it picks one timeout for the whole fleet.
 
 ## Running it
-Build it with `stet release -o out/sleepfit`. A recording has one gap on each line, in whole microseconds, and comes from a file or standard input. This makes one up, with bursts and pauses:
+Build it with `stet release -o out/sleepfit`. A recording has one gap on each line, in whole microseconds, and comes from a file or standard input. A number with an exponent, such as `1.05042e+06`, is skipped like any other unreadable line, so don't log gaps with `%g`. This makes one up, with bursts and pauses:
 
 ```sh
 awk 'BEGIN { for (i = 0.5; i < 1000; i++) print int(-4500 * log(i / 1000))
@@ -42,6 +42,8 @@ A gap costs the idle power until the timeout. If it lasts longer, it also costs 
 
 The candidates are the ends of the allowed range, ten round numbers in each decade between them, and the current setting if it's allowed. If the device only has certain settings, give each one with `--candidate`, or see [Steps](#steps) if they're evenly spaced.
 
+If your current setting is an allowed candidate, and ties for the lowest expected cost, you're told to keep it. Any other tie goes to the longest timeout.
+
 A mixture of exponentials can't describe gaps that cluster around a period, so the report warns if the fit is poor. A small cluster, as from a timer, can pass that test and still make the advice wrong. So the report also checks the choice against the recording itself, and may end like this:
 
 ```text
@@ -59,6 +61,21 @@ The warning changes neither the choice nor the exit code. On a hundred gaps or f
 | 1 | The report is complete, but negative or unreadable lines were skipped. Standard error lists them. |
 | 2 | There's no report, because of a bad option, an unreadable file, no gaps or allowed candidates, a fleet's recording whose gaps are all 0, or a cost that overflows. |
 | 3 | The report couldn't be written. |
+
+## Warnings about a recording
+The advice is only as good as the recording, so two more warnings may come at the very end of the report. They go by each gap's own length, and change no other line, nor the exit code.
+
+```text
+Warning: one gap, 3600000000, is 99.83% of the recorded time. Check that it's real.
+```
+This appears if the longest gap is more than half of the sum of the gaps. One stray line, such as -1 logged as `4294967295`, can decide the advice or silence the check against the recorded gaps. The recording can't say whether the gap is real, so it's still used. Search for those digits, and if the line is wrong, remove it and run again.
+
+```text
+Warning: no gap is as long as 10s. Check that the recording missed no pauses.
+```
+This appears if the chosen timeout is longer than `--current`, and also longer than every gap. You're then being told never to sleep in gaps like these, which is only right if the device has no longer ones. The capture may have stopped too soon, or the long gaps may have been skipped.
+
+A report without them can still be wrong. Several stray gaps can each stay under half, and a short recording can mislead without either warning.
 
 ## Fleets
 If one firmware ships to busy and quiet devices, don't join their recordings, since a quiet device's gaps cover far more time than as many of a busy one's. Name each recording instead. One of them may be `-`, for standard input. `--devices` says how many devices a recording stands for, from 1 to 1,000,000,000. Give it once for each recording, in the same order, or leave it out for 1 each.
@@ -90,9 +107,11 @@ Changing to 80ms saves 2096 uJ per second (23.62%).
 
 A recording's *cost per second* is its expected cost per gap, divided by its fitted mean gap. The *fleet's cost* is the mean of those, weighted by devices, and the allowed candidate for which that's least is chosen.
 
-The second table shows who pays for the compromise. `sleeps` is the chance of sleeping under the chosen timeout, and `own timeout` is the candidate that costs that recording least. Here the quiet devices spend 928.5 uJ per second, and could have spent 691.7.
+The second table shows who pays for the compromise. `sleeps` is the chance of sleeping under the chosen timeout, and `own timeout` is the candidate that costs that recording least, with ties settled as for the choice. Here the quiet devices spend 928.5 uJ per second, and could have spent 691.7.
 
 The check against the recorded gaps is made once, for the fleet. There a recording's cost per second is what all its gaps would have cost, divided by their total length, and the fleet's is again the mean by devices.
+
+The [warnings about a recording](#warnings-about-a-recording) are given for each one, in your order and with its name, as in `Warning: busy.txt: one gap, …`. The one about missed pauses goes by the fleet's chosen timeout.
 
 A message about a recording names it, as in `sleepfit: busy.txt: skipped line 3: the gap is negative`. There's no report if any recording can't be read, has no gaps, or has only gaps of 0. With just one recording, `--devices` changes nothing.
 
@@ -103,7 +122,7 @@ Before anything is priced, each candidate within the allowed range, listed or no
 
 The choice, the check against the recorded gaps and a fleet's `own timeout` all go by the moved candidates. `--current` is still priced as you gave it, and is still a rival if it's allowed.
 
-There's one exception, so that you're never told to change for the worse. If you list no candidates, and your current setting is allowed and costs less than every moved candidate, it's chosen even if it isn't a multiple. It then has a row of its own, and the report says to keep it. A fleet's `own timeout` is a multiple even then.
+There's one exception, so that you're never told to change for no gain. If you list no candidates, and your current setting is allowed and costs no more than any moved candidate, it's chosen even if it isn't a multiple. It then has a row of its own, and the report says to keep it. A fleet's `own timeout` is a multiple even then.
 
 ## What's proved
 The proofs cover every run that finishes, and start from the options as they were parsed. Parsing them, and that the tool doesn't crash, are only tested.
@@ -124,11 +143,11 @@ The proofs cover every run that finishes, and start from the options as they wer
 - With `--step`, the chosen timeout is a multiple of the step or else your current setting. So is any rival that the check names.
 
 **The choice,** for one recording or a fleet. A cost here is what the program's formula gives for your device and the fitted mixtures. The formula itself is only tested.
-- The chosen timeout is within the allowed range, and no allowed candidate costs less. Of those that tie, it's the longest.
-- The chosen timeout is a candidate, with one exception. With `--step` and no listed candidates, your current setting is chosen if it's allowed and costs less than every candidate.
-- If you list no candidates and `--current` is allowed, the choice costs no more than it does.
+- The chosen timeout is within the allowed range, and no allowed candidate costs less. Of those that tie, it's your current setting if that's one of them, and otherwise the longest.
+- The chosen timeout is a candidate, with one exception. With `--step` and no listed candidates, your current setting is chosen if it's allowed and no candidate costs less.
+- If you list no candidates and `--current` is allowed, the choice is either that setting or costs less than it does.
 - The cost curve has the cost of the choice and of every allowed candidate, and nothing else.
-- A fleet's own timeouts are allowed candidates. That each is the cheapest for its recording, and the other figures in those rows, are only tested.
+- A fleet's own timeouts are allowed candidates. If your current setting is one too, each is either that setting or costs its recording less per gap. That each is the cheapest for its recording, and the other figures in those rows, are only tested.
 - The choice is refused only if no candidate is allowed, or a cost overflows. In a fleet that may be one recording's cost, and the part about overflow is proved for the function that chooses, but not for the code that passes it your options.
 - For one gap, the latency part of a cost is never rounded to free, however short the wake latency. That holds for prices from 1e-20 to 1e20, if the chance of sleeping is at least 1e-20.
 
@@ -137,6 +156,10 @@ The proofs cover every run that finishes, and start from the options as they wer
 - It names the cheapest rival, or the longest of those that tie, and never a timeout outside the allowed range.
 - It's refused only if the program finds that the recorded cost of a rival or of the current setting overflows. That it's right about the overflow is only tested.
 - The order of a fleet's recordings doesn't change the recorded costs that are compared.
+
+**The warnings about a recording.** That each is printed, for the right recordings and in order, and its words and percentage, are only tested.
+- The check for one gap calls for a warning exactly when a gap that was read is more than half of their sum, and it finds the longest gap.
+- The check for missed pauses calls for one exactly when the chosen timeout is longer than the current one and than every gap that was read.
 
 **The output,** once the options are accepted. That the report's words and numbers match the choice and the check, and so that the warning is printed, is only tested.
 - The tool tries to write a report, unless a recording can't be read or has no gaps, a fleet's recording covers no time, or the choice or the check is refused.
@@ -147,9 +170,10 @@ The proofs cover every run that finishes, and start from the options as they wer
 - That the fit is a good one. Tests recover known mixtures of one to six components, try the limit at which a component is added, check that no small change improves a fit, compare the search with a descent from the true mixture, and compare the gradient with finite differences. A descent can stop short of the best possible fit.
 - The cost formula. Its parts and its total are compared with a numerical integral, for generated devices and mixtures, and its total with a device that's simulated gap by gap. Where sleeping pays for every component or for none, tests check that rounding never tilts the curve the wrong way.
 - The figures in the warning about the recorded gaps. Generated runs of the whole command are compared with a model that prices every gap.
+- The printed warnings about a recording. Generated runs of one to four recordings are compared with a model that goes through their gaps.
 - A fleet's cost formula and its rows. For generated fleets, tests compare the cost with a plain sum, check that each second is spent idle or asleep, and compare each recording's fit and own timeout with a run on it alone.
 - The report with `--step`, and that candidates which become the same share a row. Generated runs are compared with runs that list the candidates, moved by trying every multiple.
-- That the order of the recordings changes no expected cost, to the last digit, and no line of the report. That `--devices` changes nothing for one recording.
+- That the order of the recordings changes no expected cost, to the last digit, and the text of no line of the report. That `--devices` changes nothing for one recording.
 - Parsing the options and the reason for refusing a time or a step of 0, the round numbers among the default candidates, the printed report and its warnings, a recording of five million gaps, and a fleet of 301 recordings. Generated devices, recordings and fleets, up to the largest values, each have to end in a report or a refusal.
 
 ## What's checked on every run

@@ -1,4 +1,5 @@
 # Reviews
+The owner has since decided the cases below. Cases 1, 2, 7 and 8 now get a warning, and in case 3 the current setting is kept. The rest stay as they are.
 
 ## 2027-01-07, at dc5e241
 **No bug found.**
