@@ -21,6 +21,12 @@ fn refusal(message: Str) -> CommandResult {
   CommandResult { exit_code: 2, stderr: "sleepfit: {message}\n" }
 }
 
+fn as_lines<T: Shown>(gaps: [T]) -> Text { gaps.map(gap => "{gap}\n").join("") }
+
+fn as_candidates(timeouts: [Time]) -> Text {
+  timeouts.map(timeout => " --candidate {timeout}").join("")
+}
+
 test "a file and standard input give the same report" with scenarios {
   with_tool(() => {
     from_file = sleepfit("gaps")
@@ -152,7 +158,7 @@ test "the advice says when to keep the setting, and when a change doesn't pay" w
 
 // With these bursts and pauses the cost is least near 22 ms, between the round 20 ms and 25 ms.
 test "a setting that beats every round number is kept" with scenarios {
-  gaps = draw_gaps([(0.9, 4500.0), (0.1, 250_000.0)], 5000).map(gap => "{gap}\n").join("")
+  gaps = as_lines(draw_gaps([(0.9, 4500.0), (0.1, 250_000.0)], 5000))
   with_tool(() => {
     report = sleepfit("--current 22ms", input: gaps).stdout
     expect report.contains("Chosen:  22ms ") and report.ends_with("Keep the current timeout.\n")
@@ -268,11 +274,7 @@ test "periodic gaps get a warning" with scenarios {
 
 // Gaps that are evenly spread over the quantiles of an exponential.
 fn bursts(count: Size, mean: F64) -> Text {
-  List
-    .filled_by(count, index => {
-      "{(-mean * ((F64(index) + 0.5) / F64(count)).ln()).floor()}\n"
-    })
-    .join("")
+  as_lines(List.filled_by(count, index => (-mean * ((F64(index) + 0.5) / F64(count)).ln()).floor()))
 }
 
 test "a timer that the fit smooths away gets a warning" with scenarios {
@@ -312,10 +314,20 @@ test "a timer that the fit smooths away gets a warning" with scenarios {
   })
 }
 
+fn report_after(run: CommandResult, marker: Str) -> Text {
+  rest = run.stdout.cut_text(marker).1 else panic("the report lacks that part")
+  "{rest}"
+}
+
+// What follows the fit of one recording.
+fn priced_part(run: CommandResult) -> Text { report_after(run, "per gap, in uJ\n") }
+
+// What follows the fits of a fleet's recordings.
+fn fleet_part(run: CommandResult) -> Text { report_after(run, "for each device\n") }
+
 // The lines after those that price the chosen and the current timeout.
 fn ending(run: CommandResult) -> List<Text> {
-  rest = run.stdout.cut_text("\nCurrent: ").1 else panic("there's no report")
-  rest.lines()[1..].map(line => "{line}")
+  report_after(run, "\nCurrent: ").lines()[1..].map(line => "{line}")
 }
 
 fn with_timer(period: Gap) -> Text { bursts(93, 500.0) + "{period}\n".repeat(7) + "1000000\n" }
@@ -391,10 +403,14 @@ test "a recorded cost that overflows is refused" with scenarios {
   })
 }
 
-// Times are drawn in steps of 10 ms, so that gaps often fall on a timeout or just beside one.
-type Step = Int where 0 <= it <= 12
+// Times are drawn in ticks of 10 ms, so that gaps often fall on a timeout or just beside one.
+type Ticks = Int where 0 <= it <= 12
 type Offset = Int where -1 <= it <= 1
-type DrawnGaps = List<(Step, Offset)> where 1 <= it.size <= 12
+type DrawnGaps = List<(Ticks, Offset)> where 1 <= it.size <= 12
+
+fn in_micros(gaps: DrawnGaps) -> List<Int> {
+  gaps.map(((ticks, offset)) => max(ticks * 10_000 + offset, 0))
+}
 
 // The amounts are in tenths, so that the model below is exact.
 data DrawnDevice { idle: u8, sleep: u8, transition: u16, price: u8, latency_micros: u16 }
@@ -416,24 +432,24 @@ fn DrawnDevice.spent(self, gaps: [Int], timeout: Duration) -> Int {
 test "the report warns exactly when going through the gaps finds a rival that saves over 2%" (
   drawn_device: DrawnDevice,
   drawn_gaps: DrawnGaps,
-  ends: (Step, Step),
-  current_step: Step,
-  listed_steps: List<Step>,
+  ends: (Ticks, Ticks),
+  current_ticks: Ticks,
+  listed_ticks: List<Ticks>,
 ) with scenarios {
   typical = DrawnDevice { idle: 105, sleep: 5, transition: 1000, price: 50, latency_micros: 2000 }
   drawn = each(typical, drawn_device)
-  gaps = drawn_gaps.map(((step, offset)) => max(step * 10_000 + offset, 0))
+  gaps = in_micros(drawn_gaps)
   range = Range { shortest: min(ends.0, ends.1) * 10ms, longest: max(ends.0, ends.1) * 10ms }
-  current = current_step * 10ms
-  listed = listed_steps.map(step => Time(step * 10ms))
+  current = current_ticks * 10ms
+  listed = listed_ticks.map(ticks => Time(ticks * 10ms))
   candidates = if listed.is_empty() { choice.default_candidates(range, current) } else { listed }
   allowed = candidates.filter(timeout => range.shortest <= timeout <= range.longest)
   rivals = (candidates + [current]).filter(timeout => range.shortest <= timeout <= range.longest)
   timeouts = "--min-timeout {range.shortest} --max-timeout {range.longest} --current {current}"
-    + listed.map(timeout => " --candidate {timeout}").join("")
+    + as_candidates(listed)
 
   with_tool(() => {
-    run = sleepfit("{drawn.arguments()} {timeouts}", input: gaps.map(gap => "{gap}\n").join(""))
+    run = sleepfit("{drawn.arguments()} {timeouts}", input: as_lines(gaps))
     expect run.exit_code == if allowed.is_empty() { 2 } else { 0 }
     if allowed.is_empty() { return }
 
@@ -717,12 +733,6 @@ test "a fleet has no report if any recording can't be used, and the message name
   })
 }
 
-// What follows the recordings' own fits.
-fn fleet_part(run: CommandResult) -> Text {
-  rest = run.stdout.cut_text("for each device\n").1 else panic("there's no report for a fleet")
-  "{rest}"
-}
-
 test "one device among a billion pays for the compromise" with scenarios {
   devices = "--devices 1000000000 --devices 1"
   with_recordings(() => {
@@ -836,18 +846,14 @@ test "a fleet is refused if no candidate is allowed, or a cost per second overfl
 }
 
 // The first gap is never 0, so the recording covers some time.
-data DrawnRecording { devices: Devices, first: Step, rest: DrawnGaps }
+data DrawnRecording { devices: Devices, first: Ticks, rest: DrawnGaps }
 type DrawnFleet = List<DrawnRecording> where 2 <= it.size <= 4
 
-fn DrawnRecording.gaps(self) -> List<Int> {
-  @rest.map(((step, offset)) => max(step * 10_000 + offset, 0)) + [@first * 10_000 + 1]
-}
+fn DrawnRecording.gaps(self) -> List<Int> { in_micros(@rest) + [@first * 10_000 + 1] }
 
 // Saves each recording under its index.
 fn write_fleet(recordings: DrawnFleet) {
-  for index, recording in recordings {
-    write_file("{index}.txt", recording.gaps().map(gap => "{gap}\n").join(""))
-  }
+  for index, recording in recordings { write_file("{index}.txt", as_lines(recording.gaps())) }
 }
 
 fn fleet_arguments(recordings: DrawnFleet, order: [Int]) -> Text {
@@ -902,17 +908,16 @@ fn quotient(above: Integer, below: Integer) -> F64 {
 test "a fleet is warned exactly when going through its gaps finds a rival that saves over 2%" (
   drawn_device: DrawnDevice,
   recordings: DrawnFleet,
-  longest_step: Step,
-  current_step: Step,
-  listed_steps: List<Step>,
+  longest_ticks: Ticks,
+  current_ticks: Ticks,
+  listed_ticks: List<Ticks>,
 ) with scenarios {
   typical = DrawnDevice { idle: 105, sleep: 5, transition: 1000, price: 50, latency_micros: 2000 }
   drawn = each(typical, drawn_device)
-  (longest, current) = (longest_step * 10ms, current_step * 10ms)
-  listed = listed_steps.map(step => step * 10ms) + [longest]
+  (longest, current) = (longest_ticks * 10ms, current_ticks * 10ms)
+  listed = listed_ticks.map(ticks => Time(ticks * 10ms)) + [longest]
   rivals = (listed + [current]).filter(timeout => timeout <= longest).sorted()
-  timeouts = "--min-timeout 0s --max-timeout {longest} --current {current}"
-    + listed.map(timeout => " --candidate {timeout}").join("")
+  timeouts = "--min-timeout 0s --max-timeout {longest} --current {current}" + as_candidates(listed)
 
   with_tool(() => {
     write_fleet(recordings)
@@ -975,12 +980,6 @@ test "any device and fleet get a report, unless the costs overflow or no multipl
   text = report.for_fleet(members, advice, options.range(), objection)
   expect text.contains("\nChosen:  {units.exact_time(advice.choice.best.timeout)} ")
   expect not text.contains("NaN") and not text.contains("Infinity")
-}
-
-// What follows the fit of one recording.
-fn priced_part(run: CommandResult) -> Text {
-  rest = run.stdout.cut_text("per gap, in uJ\n").1 else panic("there's no report")
-  "{rest}"
 }
 
 fn bursts_and_pauses() -> Text { bursts(200, 2600.0) + bursts(20, 500_000.0) }
@@ -1252,10 +1251,6 @@ data DrawnTimeouts {
   listed: List<Millis>,
 }
 
-fn as_candidates(timeouts: [Time]) -> Text {
-  timeouts.map(timeout => " --candidate {timeout}").join("")
-}
-
 // A slow model of a step, which tries every multiple for each candidate.
 fn moved_by_hand(range: Range, step: Duration, candidates: [Time]) -> List<Time> {
   multiples = List.filled_by(range.longest / step + 1, count => Time(step * count))
@@ -1438,19 +1433,17 @@ fn OddRecording.gaps(self) -> List<Int> {
 
 test "a report ends with just the doubts that going through each recording's gaps finds" (
   recordings: OddRecordings,
-  longest_step: Step,
-  current_step: Step,
+  longest_ticks: Ticks,
+  current_ticks: Ticks,
 ) with scenarios {
   files = List.filled_by(recordings.size, index => {
     "{index}.txt --devices {recordings[index].drawn.devices}"
   })
 
-  (range, current) = (Range { shortest: 0s, longest: longest_step * 10ms }, current_step * 10ms)
+  (range, current) = (Range { shortest: 0s, longest: longest_ticks * 10ms }, current_ticks * 10ms)
   timeouts = "--min-timeout 0s --max-timeout {range.longest} --current {current}"
   with_tool(() => {
-    for index, recording in recordings {
-      write_file("{index}.txt", recording.gaps().map(gap => "{gap}\n").join(""))
-    }
+    for index, recording in recordings { write_file("{index}.txt", as_lines(recording.gaps())) }
 
     run = sleepfit("{files.join(" ")} {timeouts}")
     expect run.exit_code == 0 and run.stderr == ""
@@ -1509,7 +1502,7 @@ const pauses_with_exponents = """
   """
 
 test "a recording whose pauses were all skipped gets a warning" with scenarios {
-  pauses = pauses_with_exponents.words().map(pause => "{pause}\n").join("")
+  pauses = as_lines(pauses_with_exponents.words().list())
   with_tool(() => {
     run = sleepfit(up_to_ten_seconds, input: bursts(1000, 15_000.0) + pauses)
     expect run.exit_code == 1 and run.stderr.starts_with("sleepfit: skipped line 1001: ")
