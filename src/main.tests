@@ -27,6 +27,16 @@ fn as_candidates(timeouts: [Time]) -> Text {
   timeouts.map(timeout => " --candidate {timeout}").join("")
 }
 
+fn timeout_arguments(range: Range, current: Time) -> Text {
+  "--min-timeout {range.shortest} --max-timeout {range.longest} --current {current}"
+}
+
+fn chosen_among(candidates: [Time], run: CommandResult) -> Time {
+  candidates.first_where(timeout => {
+    run.stdout.contains("\nChosen:  {units.exact_time(timeout)} ")
+  }) else panic("none of those candidates is chosen")
+}
+
 test "a file and standard input give the same report" with scenarios {
   with_tool(() => {
     from_file = sleepfit("gaps")
@@ -415,9 +425,18 @@ fn in_micros(gaps: DrawnGaps) -> List<Int> {
 // The amounts are in tenths, so that the model below is exact.
 data DrawnDevice { idle: u8, sleep: u8, transition: u16, price: u8, latency_micros: u16 }
 
-fn DrawnDevice.arguments(self) -> Text {
+const typical_device = DrawnDevice {
+  idle: 105,
+  sleep: 5,
+  transition: 1000,
+  price: 50,
+  latency_micros: 2000,
+}
+
+fn DrawnDevice.arguments(self, range: Range, current: Time, listed: [Time]) -> Text {
   "--idle-power {@idle}e-1 --sleep-power {@sleep}e-1 --transition-energy {@transition}e-1"
     + " --latency-price {@price}e-1 --wake-latency {@latency_micros}us"
+    + " {timeout_arguments(range, current)}{as_candidates(listed)}"
 }
 
 // A slow model of what a timeout would have cost for all the gaps, in tenths of a nanojoule.
@@ -429,6 +448,50 @@ fn DrawnDevice.spent(self, gaps: [Int], timeout: Duration) -> Int {
   })
 }
 
+data Fraction { above: Integer, below: Integer }
+
+fn Fraction.to_float(self) -> F64 {
+  @above.divide_to_float(@below) else panic("the figures are modest")
+}
+
+// The same for one gap, in microjoules.
+fn DrawnDevice.spent_per_gap(self, gaps: [Int], timeout: Duration) -> Fraction {
+  Fraction {
+    above: Integer.from_int(@spent(gaps, timeout)),
+    below: Integer.from_int(10_000 * gaps.size),
+  }
+}
+
+// A slow model of the warning about a rival. The costs all have to have the same denominator.
+fn rival_warning_by_hand(
+  rivals: [Time],
+  chosen: Time,
+  current: Time,
+  unit: Str,
+  cost: fn(Time) -> Fraction,
+) -> List<Text> {
+  var best = rivals.min() else panic("the choice is a rival")
+  for rival in rivals.sorted() {
+    if cost(rival).above.compare(cost(best).above) <= 0 { best = rival }
+  }
+
+  (least, spent) = (cost(best).above, cost(chosen).above)
+  if least.mul_int(100).compare(spent.mul_int(98)) >= 0 { return [] }
+
+  name = units.exact_time(best)
+  saving = units.percent(Fraction { above: spent.sub(least), below: spent }.to_float())
+  costs = [best, chosen, current].map(timeout => units.number(cost(timeout).to_float()))
+  [
+    "Warning: on the recorded gaps themselves, {name} costs {saving} less than the chosen timeout.",
+    "There {name} costs {costs[0]} {unit}, the chosen {costs[1]}, and the current {costs[2]}.",
+  ]
+}
+
+// This doesn't ask the range, whose answer is under test.
+fn within(range: Range, timeouts: [Time]) -> List<Time> {
+  timeouts.filter(timeout => range.shortest <= timeout <= range.longest)
+}
+
 test "the report warns exactly when going through the gaps finds a rival that saves over 2%" (
   drawn_device: DrawnDevice,
   drawn_gaps: DrawnGaps,
@@ -436,44 +499,25 @@ test "the report warns exactly when going through the gaps finds a rival that sa
   current_ticks: Ticks,
   listed_ticks: List<Ticks>,
 ) with scenarios {
-  typical = DrawnDevice { idle: 105, sleep: 5, transition: 1000, price: 50, latency_micros: 2000 }
-  drawn = each(typical, drawn_device)
+  drawn = each(typical_device, drawn_device)
   gaps = in_micros(drawn_gaps)
   range = Range { shortest: min(ends.0, ends.1) * 10ms, longest: max(ends.0, ends.1) * 10ms }
   current = current_ticks * 10ms
   listed = listed_ticks.map(ticks => Time(ticks * 10ms))
   candidates = if listed.is_empty() { choice.default_candidates(range, current) } else { listed }
-  allowed = candidates.filter(timeout => range.shortest <= timeout <= range.longest)
-  rivals = (candidates + [current]).filter(timeout => range.shortest <= timeout <= range.longest)
-  timeouts = "--min-timeout {range.shortest} --max-timeout {range.longest} --current {current}"
-    + as_candidates(listed)
-
+  allowed = within(range, candidates)
   with_tool(() => {
-    run = sleepfit("{drawn.arguments()} {timeouts}", input: as_lines(gaps))
+    run = sleepfit(drawn.arguments(range, current, listed), input: as_lines(gaps))
     expect run.exit_code == if allowed.is_empty() { 2 } else { 0 }
     if allowed.is_empty() { return }
 
-    chosen = allowed.first_where(timeout => {
-      run.stdout.contains("\nChosen:  {units.exact_time(timeout)} ")
-    }) else panic("an allowed candidate is chosen")
+    chosen = chosen_among(allowed, run)
+    rivals = within(range, candidates + [current])
+    warning = rival_warning_by_hand(rivals, chosen, current, "uJ per gap", timeout => {
+      drawn.spent_per_gap(gaps, timeout)
+    })
 
-    best = rivals.min_by(rival => (drawn.spent(gaps, rival), -rival.micros())) else chosen
-    totals = [best, chosen, current].map(timeout => drawn.spent(gaps, timeout))
-    saved = totals[1] - totals[0]
-    doubts = doubts_by_hand("", gaps, chosen, current)
-    if saved * 100 <= totals[1] * 2 {
-      expect final_warnings(run) == doubts
-      return
-    }
-
-    name = units.exact_time(best)
-    saving = units.percent(F64(saved) / F64(totals[1]))
-    costs = totals.map(total => units.number(F64(total) / F64(10_000 * gaps.size)))
-    expect final_warnings(run)
-      == [
-        "Warning: on the recorded gaps themselves, {name} costs {saving} less than the chosen timeout.",
-        "There {name} costs {costs[0]} uJ per gap, the chosen {costs[1]}, and the current {costs[2]}.",
-      ] + doubts
+    expect final_warnings(run) == warning + doubts_by_hand("", gaps, chosen, current)
   })
 }
 
@@ -501,6 +545,29 @@ fn has_no_multiple(options: Options) -> Bool {
   options.step is some(step) and options.max_timeout.round_down(step) < options.min_timeout
 }
 
+// `run` returns the chosen timeout and the report. No cost may overflow unless one of the amounts
+// is above `safe_amount`.
+fn expect_report_or_refusal(
+  options: Options,
+  safe_amount: F64,
+  run: fn() -> (Time, Text) fails Refusal,
+) {
+  amounts = [
+    options.idle_power,
+    options.sleep_power,
+    options.transition_energy,
+    options.latency_price,
+  ]
+  (chosen, text) = run() catch e {
+    expect e == if has_no_multiple(options) { Refusal.none_allowed } else { Refusal.overflow }
+    expect has_no_multiple(options) or amounts.any(amount => amount > safe_amount)
+    return
+  }
+
+  expect text.contains("\nChosen:  {units.exact_time(chosen)} ")
+  expect not text.contains("NaN") and not text.contains("Infinity")
+}
+
 test "any device and recording get a report, unless the costs overflow or no multiple is allowed" (
   amounts: [FiniteAmount; 4],
   times: [Time; 4],
@@ -511,18 +578,12 @@ test "any device and recording get a report, unless the costs overflow or no mul
   options = options_from(amounts, times, each(none, some(step)))
   var recording = Recording(options.timeouts_to_tally())
   for gap in rest + [first] { _ = recording.add_line("{gap}") }
-  (advice, objection) = {
-    advised = advise(options, recording)
-    (advised, cross_check(options, recording, advised.choice.best.timeout))
-  } catch e {
-    expect e == if has_no_multiple(options) { Refusal.none_allowed } else { Refusal.overflow }
-    expect has_no_multiple(options) or amounts.any(amount => amount > 1e290)
-    return
-  }
-
-  text = report.whole(recording, advice.mixture, advice.choice, options.range(), objection)
-  expect text.contains("\nChosen:  {units.exact_time(advice.choice.best.timeout)} ")
-  expect not text.contains("NaN") and not text.contains("Infinity")
+  expect_report_or_refusal(options, 1e290, () => {
+    advice = advise(options, recording)
+    chosen = advice.choice.best.timeout
+    objection = cross_check(options, recording, chosen)
+    (chosen, report.whole(recording, advice.mixture, advice.choice, options.range(), objection))
+  })
 }
 
 fn with_recordings(scene: fn()) {
@@ -885,12 +946,8 @@ test "each recording is fitted and advised as if alone, and their order changes 
   })
 }
 
-// A slow model of a fleet's recorded cost per second, in microjoules, as an exact fraction.
-fn DrawnDevice.spent_by_fleet(
-  self,
-  recordings: DrawnFleet,
-  timeout: Duration,
-) -> (Integer, Integer) {
+// A slow model of a fleet's recorded cost per second, in microjoules.
+fn DrawnDevice.spent_by_fleet(self, recordings: DrawnFleet, timeout: Duration) -> Fraction {
   var above = Integer.from_int(0), below = Integer.from_int(1)
   for recording in recordings {
     spent = below.mul_int(@spent(recording.gaps(), timeout)).mul_int(100 * recording.devices)
@@ -898,11 +955,7 @@ fn DrawnDevice.spent_by_fleet(
     below = below.mul_int(recording.gaps().sum())
   }
 
-  (above, below.mul_int(recordings.sum(recording => recording.devices)))
-}
-
-fn quotient(above: Integer, below: Integer) -> F64 {
-  above.divide_to_float(below) else panic("the figures are modest")
+  Fraction { above, below: below.mul_int(recordings.sum(recording => recording.devices)) }
 }
 
 test "a fleet is warned exactly when going through its gaps finds a rival that saves over 2%" (
@@ -912,45 +965,23 @@ test "a fleet is warned exactly when going through its gaps finds a rival that s
   current_ticks: Ticks,
   listed_ticks: List<Ticks>,
 ) with scenarios {
-  typical = DrawnDevice { idle: 105, sleep: 5, transition: 1000, price: 50, latency_micros: 2000 }
-  drawn = each(typical, drawn_device)
-  (longest, current) = (longest_ticks * 10ms, current_ticks * 10ms)
-  listed = listed_ticks.map(ticks => Time(ticks * 10ms)) + [longest]
-  rivals = (listed + [current]).filter(timeout => timeout <= longest).sorted()
-  timeouts = "--min-timeout 0s --max-timeout {longest} --current {current}" + as_candidates(listed)
-
+  drawn = each(typical_device, drawn_device)
+  (range, current) = (Range { shortest: 0s, longest: longest_ticks * 10ms }, current_ticks * 10ms)
+  listed = listed_ticks.map(ticks => Time(ticks * 10ms)) + [range.longest]
   with_tool(() => {
     write_fleet(recordings)
     files = fleet_arguments(recordings, List.filled_by(recordings.size, index => index))
-    run = sleepfit("{files} {drawn.arguments()} {timeouts}")
+    run = sleepfit("{files} {drawn.arguments(range, current, listed)}")
     expect run.exit_code == 0
 
-    chosen = listed.first_where(timeout => {
-      timeout <= longest and run.stdout.contains("\nChosen:  {units.exact_time(timeout)} ")
-    }) else panic("an allowed candidate is chosen")
+    chosen = chosen_among(within(range, listed), run)
+    rivals = within(range, listed + [current])
+    warning = rival_warning_by_hand(rivals, chosen, current, "uJ per second", timeout => {
+      drawn.spent_by_fleet(recordings, timeout)
+    })
 
-    // The fractions all have the same denominator.
-    var best = rivals[0]
-    for rival in rivals {
-      least = drawn.spent_by_fleet(recordings, best).0
-      if drawn.spent_by_fleet(recordings, rival).0.compare(least) <= 0 { best = rival }
-    }
-
-    fractions = [best, chosen, current].map(timeout => drawn.spent_by_fleet(recordings, timeout))
     doubts = fleet_doubts_by_hand(recordings.map(recording => recording.gaps()), chosen, current)
-    if fractions[0].0.mul_int(100).compare(fractions[1].0.mul_int(98)) >= 0 {
-      expect final_warnings(run) == doubts
-      return
-    }
-
-    name = units.exact_time(best)
-    saving = units.percent(quotient(fractions[1].0.sub(fractions[0].0), fractions[1].0))
-    costs = fractions.map(((above, below)) => units.number(quotient(above, below)))
-    expect final_warnings(run)
-      == [
-        "Warning: on the recorded gaps themselves, {name} costs {saving} less than the chosen timeout.",
-        "There {name} costs {costs[0]} uJ per second, the chosen {costs[1]}, and the current {costs[2]}.",
-      ] + doubts
+    expect final_warnings(run) == warning + doubts
   })
 }
 
@@ -968,18 +999,12 @@ test "any device and fleet get a report, unless the costs overflow or no multipl
     member_of(devices, options.timeouts_to_tally(), rest + [Gap(first)])
   })
 
-  (advice, objection) = {
-    advised = advise_fleet(options, members)
-    (advised, cross_check_fleet(options, members, advised.choice.best.timeout))
-  } catch e {
-    expect e == if has_no_multiple(options) { Refusal.none_allowed } else { Refusal.overflow }
-    expect has_no_multiple(options) or amounts.any(amount => amount > 1e280)
-    return
-  }
-
-  text = report.for_fleet(members, advice, options.range(), objection)
-  expect text.contains("\nChosen:  {units.exact_time(advice.choice.best.timeout)} ")
-  expect not text.contains("NaN") and not text.contains("Infinity")
+  expect_report_or_refusal(options, 1e280, () => {
+    advice = advise_fleet(options, members)
+    chosen = advice.choice.best.timeout
+    objection = cross_check_fleet(options, members, chosen)
+    (chosen, report.for_fleet(members, advice, options.range(), objection))
+  })
 }
 
 fn bursts_and_pauses() -> Text { bursts(200, 2600.0) + bursts(20, 500_000.0) }
@@ -1293,8 +1318,7 @@ test "a step gives the report for the moved candidates, unless that's a change f
     fleet_arguments(recordings, List.filled_by(recordings.size, index => index)),
   )
 
-  common = "{files} {each("", free)} --current {current}"
-    + " --min-timeout {range.shortest} --max-timeout {range.longest}"
+  common = "{files} {each("", free)} {timeout_arguments(range, current)}"
   with_recordings(() => {
     write_file("pauses.txt", bursts_and_pauses())
     write_fleet(recordings)
@@ -1441,17 +1465,13 @@ test "a report ends with just the doubts that going through each recording's gap
   })
 
   (range, current) = (Range { shortest: 0s, longest: longest_ticks * 10ms }, current_ticks * 10ms)
-  timeouts = "--min-timeout 0s --max-timeout {range.longest} --current {current}"
   with_tool(() => {
     for index, recording in recordings { write_file("{index}.txt", as_lines(recording.gaps())) }
 
-    run = sleepfit("{files.join(" ")} {timeouts}")
+    run = sleepfit("{files.join(" ")} {timeout_arguments(range, current)}")
     expect run.exit_code == 0 and run.stderr == ""
 
-    chosen = choice.default_candidates(range, current).first_where(timeout => {
-      run.stdout.contains("\nChosen:  {units.exact_time(timeout)} ")
-    }) else panic("a candidate is chosen")
-
+    chosen = chosen_among(choice.default_candidates(range, current), run)
     expected = fleet_doubts_by_hand(recordings.map(recording => recording.gaps()), chosen, current)
     has_objection = run.stdout.contains("\nWarning: on the recorded gaps themselves")
     expect final_warnings(run)[(if has_objection { 2 } else { 0 })..] == expected
