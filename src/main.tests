@@ -3,38 +3,17 @@ import big { Integer }
 import random
 import server/scenarios { CommandResult, run_command, write_file }
 import ./buckets { Gap }
+import ./end_to_end/recordings {
+  as_lines, bursts, bursts_and_pauses, long_gaps, timer_pause_warning, with_recordings, with_timer,
+}
+import ./end_to_end/tool {
+  as_candidates, chosen_among, ending, final_warnings, fleet_part, free, missed_pauses_warning,
+  one_gap_warning, own_timeouts, priced_part, refusal, sleepfit, time_options, timeout_arguments,
+}
 import ./samples { draw_gaps, member_of }
 
-fn with_tool(scene: fn()) {
+pub fn with_tool(scene: fn()) {
   scenarios.run(main, autostart: false, files: [("gaps", "100\n2000\n")], scene)
-}
-
-const device = "--idle-power 10.5 --sleep-power 0.5 --transition-energy 400 --wake-latency 2ms"
-  + " --latency-price 50 --min-timeout 1ms --max-timeout 2s --current 500ms"
-
-// A repeated option takes its last value, so `arguments` can override the device's.
-fn sleepfit(arguments: Str, input: Str = "") -> CommandResult {
-  run_command("{device} {arguments}", input: input)
-}
-
-fn refusal(message: Str) -> CommandResult {
-  CommandResult { exit_code: 2, stderr: "sleepfit: {message}\n" }
-}
-
-fn as_lines<T: Shown>(gaps: [T]) -> Text { gaps.map(gap => "{gap}\n").join("") }
-
-fn as_candidates(timeouts: [Time]) -> Text {
-  timeouts.map(timeout => " --candidate {timeout}").join("")
-}
-
-fn timeout_arguments(range: Range, current: Time) -> Text {
-  "--min-timeout {range.shortest} --max-timeout {range.longest} --current {current}"
-}
-
-fn chosen_among(candidates: [Time], run: CommandResult) -> Time {
-  candidates.first_where(timeout => {
-    run.stdout.contains("\nChosen:  {units.exact_time(timeout)} ")
-  }) else panic("none of those candidates is chosen")
 }
 
 test "a file and standard input give the same report" with scenarios {
@@ -135,20 +114,6 @@ test "a whole report" with scenarios {
   })
 }
 
-// Gaps this long always repay a wake-up, so a shorter timeout is always cheaper.
-const long_gaps = "1000000\n3000000\n"
-
-fn one_gap_warning(gap: Gap, share: Str) -> Text {
-  "Warning: one gap, {gap}, is {share} of the recorded time. Check that it's real."
-}
-
-fn missed_pauses_warning(timeout: Str) -> Text {
-  "Warning: no gap is as long as {timeout}. Check that the recording missed no pauses."
-}
-
-// Every timeout ties for this device.
-const free = "--idle-power 0 --sleep-power 0 --transition-energy 0 --latency-price 0"
-
 test "the advice says when to keep the setting, and when a change doesn't pay" with scenarios {
   with_tool(() => {
     kept = sleepfit("--current 1ms", input: long_gaps)
@@ -236,14 +201,6 @@ test "one tick of a 32 kHz clock is refused, with the reason" with scenarios {
   })
 }
 
-// These come from the help, so that an option that's added later is tested too.
-fn time_options() -> List<Text> {
-  rows = sleepfit("--help").stdout.lines().map(line => line.words().map(word => "{word}"))
-  found = rows.filter(row => row.get(1) == "TIME").map(row => row[0])
-  expect found.size >= 5
-  found
-}
-
 test "every option takes a time in whole microseconds, and says so of any other" (
   micros: u16,
   millionths: u16,
@@ -282,11 +239,6 @@ test "periodic gaps get a warning" with scenarios {
   })
 }
 
-// Gaps that are evenly spread over the quantiles of an exponential.
-fn bursts(count: Size, mean: F64) -> Text {
-  as_lines(List.filled_by(count, index => (-mean * ((F64(index) + 0.5) / F64(count)).ln()).floor()))
-}
-
 test "a timer that the fit smooths away gets a warning" with scenarios {
   gaps = bursts(928, 500.0) + "50000\n".repeat(70) + "400000\n1600000\n"
   with_tool(() => {
@@ -323,26 +275,6 @@ test "a timer that the fit smooths away gets a warning" with scenarios {
     }
   })
 }
-
-fn report_after(run: CommandResult, marker: Str) -> Text {
-  rest = run.stdout.cut_text(marker).1 else panic("the report lacks that part")
-  "{rest}"
-}
-
-// What follows the fit of one recording.
-fn priced_part(run: CommandResult) -> Text { report_after(run, "per gap, in uJ\n") }
-
-// What follows the fits of a fleet's recordings.
-fn fleet_part(run: CommandResult) -> Text { report_after(run, "for each device\n") }
-
-// The lines after those that price the chosen and the current timeout.
-fn ending(run: CommandResult) -> List<Text> {
-  report_after(run, "\nCurrent: ").lines()[1..].map(line => "{line}")
-}
-
-fn with_timer(period: Gap) -> Text { bursts(93, 500.0) + "{period}\n".repeat(7) + "1000000\n" }
-
-const timer_pause_warning = one_gap_warning(1_000_000, "71.62%")
 
 test "a gap just under a timeout doesn't sleep, though it shares a bucket with it" with scenarios {
   listed = "--candidate 20ms --candidate 30ms --candidate 50ms --candidate 60ms"
@@ -583,18 +515,6 @@ test "any device and recording get a report, unless the costs overflow or no mul
     chosen = advice.choice.best.timeout
     objection = cross_check(options, recording, chosen)
     (chosen, report.whole(recording, advice.mixture, advice.choice, options.range(), objection))
-  })
-}
-
-fn with_recordings(scene: fn()) {
-  with_tool(() => {
-    write_file("busy.txt", bursts(480, 20_000.0) + bursts(20, 400_000.0))
-    write_file("quiet.txt", bursts(150, 2000.0) + bursts(350, 3e6))
-    write_file("short.txt", bursts(40, 3000.0))
-    write_file("slow.txt", bursts(30, 900_000.0))
-    write_file("timer.txt", bursts(160, 2000.0) + "60000\n".repeat(40))
-    write_file("stuck.txt", "0\n0\n0\n")
-    scene()
   })
 }
 
@@ -1007,8 +927,6 @@ test "any device and fleet get a report, unless the costs overflow or no multipl
   })
 }
 
-fn bursts_and_pauses() -> Text { bursts(200, 2600.0) + bursts(20, 500_000.0) }
-
 test "with a step, the round numbers are moved, and those that meet share a row" with scenarios {
   timeouts = "--min-timeout 10ms --max-timeout 100ms --current 100ms"
   with_tool(() => {
@@ -1295,11 +1213,6 @@ fn without_stakes(run: CommandResult) -> List<Text> {
   run.stdout.lines().filter(line => not line.ends_with(".txt")).map(line => "{line}")
 }
 
-fn own_timeouts(run: CommandResult) -> List<Text> {
-  rows = run.stdout.lines().filter(line => line.starts_with(" ") and line.ends_with(".txt"))
-  rows.map(row => "{row.words().list()[4]}")
-}
-
 test "a step gives the report for the moved candidates, unless that's a change for no gain" (
   drawn: DrawnTimeouts,
   recordings: DrawnFleet,
@@ -1395,12 +1308,6 @@ test "a stray gap that hides a timer gets a warning, and is still used" with sce
         """,
     }
   })
-}
-
-// The lines from the first warning after the advice, to the end of the report.
-fn final_warnings(run: CommandResult) -> List<Text> {
-  lines = ending(run)
-  copy lines[(lines.find_where(line => line.starts_with("Warning")) else lines.size)..]
 }
 
 // A slow model of the warnings about one recording, which goes through its gaps.
