@@ -1,86 +1,20 @@
 // These tests run the real main on a simulated machine.
 import big { Integer }
 import random
-import server/scenarios { CommandResult, run_command, write_file }
+import server/scenarios { CommandResult, write_file }
 import ./buckets { Gap }
+import ./samples { draw_gaps, member_of }
 import ./end_to_end/recordings {
   as_lines, bursts, bursts_and_pauses, long_gaps, timer_pause_warning, with_recordings, with_timer,
 }
 import ./end_to_end/tool {
   as_candidates, chosen_among, ending, final_warnings, fleet_part, free, missed_pauses_warning,
-  one_gap_warning, own_timeouts, priced_part, refusal, sleepfit, time_options, timeout_arguments,
+  one_gap_warning, own_timeouts, priced_part, refusal, sleepfit, three_candidates,
+  timeout_arguments,
 }
-import ./samples { draw_gaps, member_of }
 
 pub fn with_tool(scene: fn()) {
   scenarios.run(main, autostart: false, files: [("gaps", "100\n2000\n")], scene)
-}
-
-test "a file and standard input give the same report" with scenarios {
-  with_tool(() => {
-    from_file = sleepfit("gaps")
-    expect from_file.exit_code == 0 and from_file.stderr == ""
-    expect sleepfit("", input: "100\r\n\r\n2000") == from_file
-    expect sleepfit("-", input: "2000\n100\n") == from_file
-  })
-}
-
-test "bad lines are reported by number, and the rest are used" with scenarios {
-  with_tool(() => {
-    run = sleepfit("", input: "gap_us\n100\n\n-5\n2000\n")
-    expect run.exit_code == 1
-    expect run.stdout.starts_with("Read 2 gaps into 2 buckets, and skipped 2 lines.\n")
-    expect run.stderr == """
-      sleepfit: skipped line 1: expected a whole number of microseconds
-      sleepfit: skipped line 4: the gap is negative
-
-      """
-  })
-}
-
-table Sample   | line: Str             | complaint: Str? {
-  short_gap    | "0"                   | none
-  long_gap     | " 250000\r"           | none
-  blank        | " \t"                 | none
-  negative     | "-5"                  | "the gap is negative"
-  too_long     | "9223372036854775808" | "the gap doesn't fit in 63 bits"
-  not_a_number | "NaN"                 | "expected a whole number of microseconds"
-}
-
-test "bad lines anywhere are each reported, and don't change the advice" (samples: List<Sample>)
-    with scenarios {
-  var all_lines = "", good_lines = "", complaints = ""
-  for index, sample in samples {
-    all_lines += "{sample.line}\n"
-    if sample.complaint is some(complaint) {
-      complaints += "sleepfit: skipped line {index + 1}: {complaint}\n"
-    } else {
-      good_lines += "{sample.line}\n"
-    }
-  }
-
-  with_tool(() => {
-    run = sleepfit("", input: "{all_lines}700")
-    expect run.stderr == complaints
-    expect run.exit_code == if complaints.is_empty() { 0 } else { 1 }
-
-    // Only the first line of the report mentions skipped lines.
-    expect run.stdout.lines()[1..] == sleepfit("", input: "{good_lines}700").stdout.lines()[1..]
-  })
-}
-
-test "a very long bad line doesn't hide the gaps after it" with scenarios {
-  with_tool(() => {
-    run = sleepfit("", input: "{"x".repeat(200_000)}\n100\n")
-    expect run.stdout.starts_with("Read 1 gap into 1 bucket, and skipped 1 line.\n")
-  })
-}
-
-test "there's no report without gaps" with scenarios {
-  with_tool(() => {
-    expect sleepfit("", input: "\n") == refusal("there are no gaps to fit")
-    expect sleepfit("missing") == refusal("\"missing\": no such file or folder")
-  })
 }
 
 // Gaps that average 10 microseconds are likeliest at a rate of ln 1.1 per microsecond, so one
@@ -179,55 +113,6 @@ test "a cheaper candidate that the device doesn't allow is left out" with scenar
     expect sleepfit("--candidate 999us", input: long_gaps) == CommandResult {
       exit_code: 2,
       stderr: "{left_out}sleepfit: no candidate is within the allowed range\n",
-    }
-  })
-}
-
-test "impossible devices are refused" with scenarios {
-  with_tool(() => {
-    expect sleepfit("gaps --sleep-power -1")
-      == refusal("--sleep-power: can't be negative (see --help)")
-    expect sleepfit("gaps --min-timeout 3s")
-      == refusal("--min-timeout is above --max-timeout (see --help)")
-    expect sleepfit("--idle-power 1e308", input: long_gaps)
-      == refusal("the powers or prices are so large that the costs overflow")
-  })
-}
-
-test "one tick of a 32 kHz clock is refused, with the reason" with scenarios {
-  with_tool(() => {
-    expect sleepfit("--candidate 30.518us", input: "5000\n")
-      == refusal("--candidate has to come to whole microseconds (see --help)")
-  })
-}
-
-test "every option takes a time in whole microseconds, and says so of any other" (
-  micros: u16,
-  millionths: u16,
-  is_joined: Bool,
-) with scenarios {
-  (unit, places) = each(("us", 6), ("ms", 9), ("s", 12))
-  fraction = each(0, Int(millionths) + 1)
-  picos = Int(micros) * 1_000_000 + fraction
-  written = "{picos / 10.pow(places)}.{(picos % 10.pow(places)).zero_pad(places)}{unit}"
-  with_tool(() => {
-    for option in time_options() {
-      run = sleepfit("{option}{if is_joined { "=" } else { " " }}{written} gaps")
-      if fraction == 0 {
-        expect run == sleepfit("{option} {micros}us gaps") and not run.stderr.contains(" has to ")
-      } else {
-        expect run == refusal("{option} has to come to whole microseconds (see --help)")
-      }
-    }
-  })
-}
-
-test "what isn't a length of time at all isn't blamed on microseconds" with scenarios {
-  written = each("soon", "30.518", "1,5ms", "-1ms", "37000y", "")
-  with_tool(() => {
-    for option in time_options() {
-      expect sleepfit("{option}={written} gaps")
-        == refusal("{option} has to be a length of time, such as 250ms, 30s or 1h30m (see --help)")
     }
   })
 }
@@ -635,9 +520,6 @@ test "a fleet may include standard input, and a skipped line names its recording
   })
 }
 
-const three_candidates =
-  "--max-timeout 10s --current 20ms" + " --candidate 5ms --candidate 20ms --candidate 80ms"
-
 test "one recording gets its usual report, however many devices it stands for" with scenarios {
   with_recordings(() => {
     expect sleepfit("slow.txt --devices 40 {three_candidates}") == CommandResult {
@@ -669,48 +551,6 @@ test "one recording gets its usual report, however many devices it stands for" w
         expect sleepfit(arguments, input) == sleepfit("", input)
       }
     }
-  })
-}
-
-// Reading the first file would fail with another message.
-test "a bad --devices or a second dash is refused before anything is read" with scenarios {
-  with_recordings(() => {
-    for arguments in [
-      "short.txt slow.txt --devices 40",
-      "missing slow.txt --devices 1 --devices 2 --devices 3",
-      "missing --devices 1 --devices 2",
-      "--devices 1 --devices 2",
-    ] {
-      expect sleepfit(arguments)
-        == refusal("give --devices once for each recording, or not at all (see --help)")
-    }
-
-    for arguments in ["missing", "missing slow.txt --devices 1"] {
-      for count in ["0", "-1", "1000000001"] {
-        expect sleepfit("{arguments} --devices {count}")
-          == refusal("--devices: has to be from 1 to 1,000,000,000 (see --help)")
-      }
-
-      expect sleepfit("{arguments} --devices 1.5")
-        == refusal("--devices has to be an integer (see --help)")
-    }
-
-    expect sleepfit("missing - -")
-      == refusal("only one recording can be standard input (see --help)")
-  })
-}
-
-test "a fleet has no report if any recording can't be used, and the message names it"
-    with scenarios {
-  (name, message) = each(
-    ("missing", "\"missing\": no such file or folder"),
-    ("-", "-: there are no gaps to fit"),
-    ("stuck.txt", "stuck.txt: every gap is 0, so the recording covers no time"),
-  )
-
-  with_recordings(() => {
-    expect sleepfit("slow.txt {name} {three_candidates}") == refusal(message)
-    expect sleepfit("{name} slow.txt {three_candidates}") == refusal(message)
   })
 }
 
@@ -791,19 +631,6 @@ test "a timer in a small part of the fleet gets no warning about the choice" wit
       Changing to 15ms saves 832.2 uJ per second (37.23%).
 
       """
-  })
-}
-
-test "each recording's lines count from 1, and any one of them sets the exit code" with scenarios {
-  with_tool(() => {
-    write_file("unit 7.txt", "100\n\n-5\n")
-    complaint = "sleepfit: unit 7.txt: skipped line 3: the gap is negative\n"
-    for arguments in ["'unit 7.txt' gaps", "gaps 'unit 7.txt'"] {
-      run = sleepfit(arguments)
-      expect run.exit_code == 1 and run.stderr == complaint
-    }
-
-    expect sleepfit("'unit 7.txt' 'unit 7.txt'").stderr == complaint + complaint
   })
 }
 
@@ -1090,17 +917,6 @@ test "there's no report if no multiple of the step is within the range" with sce
   with_tool(() => {
     expect sleepfit("{timeouts} {rest}", input: "1000\n2000\n300000\n")
       == refusal("no candidate is within the allowed range")
-  })
-}
-
-// Reading the file would fail with another message.
-test "a step of 0 is refused before anything is read" with scenarios {
-  with_tool(() => {
-    expect time_options().has("--step")
-    for arguments in ["--step 0us", "missing --step 0s", "missing gaps --step=0.0ms"] {
-      expect sleepfit(arguments, input: "1000\n2000\n300000\n")
-        == refusal("--step: can't be 0 (see --help)")
-    }
   })
 }
 

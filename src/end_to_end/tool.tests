@@ -12,6 +12,9 @@ const device = "--idle-power 10.5 --sleep-power 0.5 --transition-energy 400 --wa
 // Every timeout ties for this device.
 pub const free = "--idle-power 0 --sleep-power 0 --transition-energy 0 --latency-price 0"
 
+pub const three_candidates =
+  "--max-timeout 10s --current 20ms --candidate 5ms --candidate 20ms --candidate 80ms"
+
 // A repeated option takes its last value, so `arguments` can override the device's.
 pub fn sleepfit(arguments: Str, input: Str = "") -> CommandResult {
   run_command("{device} {arguments}", input: input)
