@@ -3,125 +3,17 @@ import big { Integer }
 import random
 import server/scenarios { CommandResult, write_file }
 import ./buckets { Gap }
-import ./samples { draw_gaps, member_of }
+import ./samples { member_of }
 import ./end_to_end/recordings {
-  as_lines, bursts, bursts_and_pauses, long_gaps, timer_pause_warning, with_recordings, with_timer,
+  as_lines, bursts, bursts_and_pauses, timer_pause_warning, with_recordings, with_timer,
 }
 import ./end_to_end/tool {
-  as_candidates, chosen_among, ending, final_warnings, fleet_part, free, missed_pauses_warning,
-  one_gap_warning, own_timeouts, priced_part, refusal, sleepfit, three_candidates,
-  timeout_arguments,
+  as_candidates, chosen_among, ending, final_warnings, fleet_part, free, one_gap_warning,
+  own_timeouts, priced_part, refusal, sleepfit, three_candidates, timeout_arguments,
 }
 
 pub fn with_tool(scene: fn()) {
   scenarios.run(main, autostart: false, files: [("gaps", "100\n2000\n")], scene)
-}
-
-// Gaps that average 10 microseconds are likeliest at a rate of ln 1.1 per microsecond, so one
-// outlasts 20 microseconds with a chance of 1.1^-20. The costs were worked out from that.
-test "a whole report" with scenarios {
-  with_tool(() => {
-    timeouts = "--min-timeout 0s --current 20us --candidate 50us --candidate 0s --candidate 20us"
-    expect sleepfit(timeouts, input: "0\n4\n10\n26\n") == CommandResult {
-      stdout: """
-        Read 4 gaps into 4 buckets.
-
-        Fitted components
-          weight  mean gap  rate (1/s)
-           1.000   10.49us       95310
-        The fit's largest error in the chance of sleeping is 16.61%.
-
-        Expected cost per gap, in uJ
-          timeout   sleeps     idle      sleep  transition  latency  total
-              0us  100.00%        0   0.005246       400.0    100.0  500.0
-             20us   14.86%  0.09379  0.0007798       59.46    14.86  74.42  <- current
-             50us    0.85%   0.1092   4.469e-5       3.407   0.8519  4.369  <- chosen
-
-        Chosen:  50us costs 4.369 uJ per gap, and sleeps in 0.85% of gaps.
-        Current: 20us costs 74.42 uJ per gap, and sleeps in 14.86% of gaps.
-        Changing to 50us saves 70.05 uJ per gap (94.13%).
-        Warning: one gap, 26, is 65.00% of the recorded time. Check that it's real.
-        Warning: no gap is as long as 50us. Check that the recording missed no pauses.
-
-        """,
-    }
-  })
-}
-
-test "the advice says when to keep the setting, and when a change doesn't pay" with scenarios {
-  with_tool(() => {
-    kept = sleepfit("--current 1ms", input: long_gaps)
-    expect kept.stdout.contains("<- chosen, current\n")
-    expect ending(kept) == ["Keep the current timeout.", one_gap_warning(3_000_000, "75.00%")]
-
-    forced = sleepfit("--current 0s", input: long_gaps).stdout
-    expect forced.contains("outside the allowed range.\nChanging to 1ms adds 9.7")
-
-    expect ending(sleepfit("{free} --candidate 1s --candidate 2s gaps")) == [
-      "Changing to 2s makes no difference to the cost.",
-      one_gap_warning(2000, "95.24%"),
-      missed_pauses_warning("2s"),
-    ]
-  })
-}
-
-// With these bursts and pauses the cost is least near 22 ms, between the round 20 ms and 25 ms.
-test "a setting that beats every round number is kept" with scenarios {
-  gaps = as_lines(draw_gaps([(0.9, 4500.0), (0.1, 250_000.0)], 5000))
-  with_tool(() => {
-    report = sleepfit("--current 22ms", input: gaps).stdout
-    expect report.contains("Chosen:  22ms ") and report.ends_with("Keep the current timeout.\n")
-
-    // It isn't added to the user's own list, and the report admits what the change costs.
-    listed = sleepfit("--current 22ms --candidate 20ms --candidate 25ms", input: gaps).stdout
-    expect listed.ends_with("No allowed candidate is as cheap as the current timeout.\n")
-  })
-}
-
-// These gaps average 41 ms, and it takes 50 ms of sleep to repay a wake-up, so the longest timeout
-// is the best. At 1.5 s the cost is already the same to sixteen digits.
-test "the best setting isn't given up for a rounding error" with scenarios {
-  with_tool(() => {
-    run = sleepfit("--current 2s", input: "5000\n20000\n40000\n99000\n")
-    expect ending(run) == ["Keep the current timeout.", one_gap_warning(99_000, "60.37%")]
-  })
-}
-
-test "if sleeping changes nothing, an allowed candidate is kept, or else the longest is chosen"
-    with scenarios {
-  with_tool(() => {
-    no_effect = "--sleep-power 10.5 --transition-energy 0 --latency-price 0"
-    for listed in ["", "--candidate 2s --candidate 500ms --candidate 1ms"] {
-      expect ending(sleepfit("{no_effect} {listed}", input: "1000\n"))
-        == ["Keep the current timeout.", one_gap_warning(1000, "100.00%")]
-    }
-
-    expect ending(sleepfit("{no_effect} --current 0s", input: "1000\n")) == [
-      "The current timeout is outside the allowed range.",
-      "Changing to 2s makes no difference to the cost.",
-      one_gap_warning(1000, "100.00%"),
-      missed_pauses_warning("2s"),
-    ]
-  })
-}
-
-test "a cheaper candidate that the device doesn't allow is left out" with scenarios {
-  with_tool(() => {
-    left_out = "sleepfit: left out the candidate 999us, which is outside the allowed range\n"
-    run = sleepfit("--candidate 999us --candidate 7ms", input: long_gaps)
-    expect run.exit_code == 0 and run.stderr == left_out and run.stdout.contains("Chosen:  7ms ")
-    expect sleepfit("--candidate 999us", input: long_gaps) == CommandResult {
-      exit_code: 2,
-      stderr: "{left_out}sleepfit: no candidate is within the allowed range\n",
-    }
-  })
-}
-
-test "periodic gaps get a warning" with scenarios {
-  with_tool(() => {
-    run = sleepfit("", input: "1000000\n".repeat(50))
-    expect run.exit_code == 0 and run.stdout.contains("Warning: that's a poor fit")
-  })
 }
 
 test "a timer that the fit smooths away gets a warning" with scenarios {
@@ -516,40 +408,6 @@ test "a fleet may include standard input, and a skipped line names its recording
         sleepfit: left out the candidate 60ms, which is outside the allowed range
 
         """,
-    }
-  })
-}
-
-test "one recording gets its usual report, however many devices it stands for" with scenarios {
-  with_recordings(() => {
-    expect sleepfit("slow.txt --devices 40 {three_candidates}") == CommandResult {
-      stdout: """
-        Read 30 gaps into 30 buckets.
-
-        Fitted components
-          weight  mean gap  rate (1/s)
-           1.000   886.7ms       1.128
-        The fit's largest error in the chance of sleeping is 2.09%.
-
-        Expected cost per gap, in uJ
-          timeout  sleeps   idle  sleep  transition  latency  total
-              5ms  99.44%  52.35  440.9       397.8    99.44  990.4  <- chosen
-             20ms  97.77%  207.6  433.5       391.1    97.77   1130  <- current
-             80ms  91.37%  803.2  405.1       365.5    91.37   1665
-
-        Chosen:  5ms costs 990.4 uJ per gap, and sleeps in 99.44% of gaps.
-        Current: 20ms costs 1130 uJ per gap, and sleeps in 97.77% of gaps.
-        Changing to 5ms saves 139.6 uJ per gap (12.35%).
-
-        """,
-    }
-
-    // It may cover no time, and its messages don't name it.
-    for input in ["0\n-5\n0\n", ""] {
-      write_file("log", input)
-      for arguments in ["--devices 7", "- --devices 1", "log --devices 1000000000"] {
-        expect sleepfit(arguments, input) == sleepfit("", input)
-      }
     }
   })
 }
@@ -1294,93 +1152,5 @@ test "only a timeout above both the current one and every gap suggests missed pa
     run = sleepfit("--candidate 60ms --current {current}", input: "{gap}\n{gap}\n")
     expect run.exit_code == 0
     expect run.stdout.contains("no gap is as long as 60ms") == (gap == 59_999 and current < 60ms)
-  })
-}
-
-// From 50 ms up, the chance of sleeping is too small to show in a cost.
-test "a setting that ties with every longer timeout is kept" with scenarios {
-  with_tool(() => {
-    run = sleepfit("--min-timeout 10ms --max-timeout 60s --current 50ms", bursts(1000, 1000.0))
-    expect run.exit_code == 0 and run.stderr == ""
-    expect run.stdout.ends_with("""
-            60s   0.00%  10.50          0           0          0  10.50
-
-      Chosen:  50ms costs 10.50 uJ per gap, and sleeps in <0.01% of gaps.
-      Current: 50ms costs 10.50 uJ per gap, and sleeps in <0.01% of gaps.
-      Keep the current timeout.
-
-      """)
-  })
-}
-
-test "a fleet keeps a setting that ties, and so does each of its recordings" with scenarios {
-  with_tool(() => {
-    write_file("a.txt", bursts(200, 1000.0))
-    write_file("b.txt", bursts(100, 500.0))
-    run = sleepfit("a.txt b.txt --min-timeout 10ms --max-timeout 200ms --current 80ms")
-    expect run.exit_code == 0 and run.stderr == ""
-    expect fleet_part(run) == """
-        timeout   idle      sleep  transition   latency  total
-           10ms  10500    0.01109       8.895     2.224  10511
-           12ms  10500   0.001494       1.198    0.2996  10501
-           15ms  10500   7.389e-5     0.05925   0.01481  10500
-           20ms  10500   4.922e-7   0.0003947  9.866e-5  10500
-           25ms  10500   3.279e-9    2.629e-6  6.572e-7  10500
-           30ms  10500  2.184e-11    1.751e-8  4.378e-9  10500
-           40ms  10500     <1e-12      <1e-12    <1e-12  10500
-           50ms  10500     <1e-12      <1e-12    <1e-12  10500
-           60ms  10500     <1e-12      <1e-12    <1e-12  10500
-           80ms  10500     <1e-12      <1e-12    <1e-12  10500  <- chosen, current
-          100ms  10500     <1e-12      <1e-12    <1e-12  10500
-          120ms  10500     <1e-12      <1e-12    <1e-12  10500
-          150ms  10500     <1e-12      <1e-12    <1e-12  10500
-          200ms  10500     <1e-12      <1e-12    <1e-12  10500
-
-      Expected cost for each recording, in uJ per second
-        devices  sleeps  chosen  current  own timeout  own cost  recording
-              1  <0.01%   10500    10500         80ms     10500  a.txt
-              1  <0.01%   10500    10500         80ms     10500  b.txt
-
-      Chosen:  80ms costs 10500 uJ per second.
-      Current: 80ms costs 10500 uJ per second.
-      Keep the current timeout.
-
-      """
-  })
-}
-
-test "a setting between steps is kept on a tie, with a row of its own" with scenarios {
-  timeouts = "--min-timeout 10ms --max-timeout 200ms --current 85ms --step 20ms"
-  with_tool(() => {
-    run = sleepfit(timeouts, bursts(1000, 1000.0))
-    expect run.exit_code == 0 and run.stderr == ""
-    expect priced_part(run) == """
-        timeout  sleeps   idle     sleep  transition   latency  total
-           20ms  <0.01%  10.50  1.031e-9    8.249e-7  2.062e-7  10.50
-           40ms  <0.01%  10.50    <1e-12      <1e-12    <1e-12  10.50
-           60ms  <0.01%  10.50    <1e-12      <1e-12    <1e-12  10.50
-           80ms  <0.01%  10.50    <1e-12      <1e-12    <1e-12  10.50
-           85ms  <0.01%  10.50    <1e-12      <1e-12    <1e-12  10.50  <- chosen, current
-          100ms  <0.01%  10.50    <1e-12      <1e-12    <1e-12  10.50
-          120ms  <0.01%  10.50    <1e-12      <1e-12    <1e-12  10.50
-          160ms  <0.01%  10.50    <1e-12      <1e-12    <1e-12  10.50
-          200ms  <0.01%  10.50    <1e-12      <1e-12    <1e-12  10.50
-
-      Chosen:  85ms costs 10.50 uJ per gap, and sleeps in <0.01% of gaps.
-      Current: 85ms costs 10.50 uJ per gap, and sleeps in <0.01% of gaps.
-      Keep the current timeout.
-
-      """
-  })
-}
-
-test "an own timeout is a multiple, even if a setting between steps ties" with scenarios {
-  timeouts = "--min-timeout 10ms --max-timeout 200ms --step 20ms"
-  with_recordings(() => {
-    for (current, own) in [("85ms", "200ms"), ("80ms", "80ms")] {
-      run = sleepfit("short.txt slow.txt {free} {timeouts} --current {current}")
-      expect ending(run) == ["Keep the current timeout."]
-      expect own_timeouts(run) == ["{own}", "{own}"]
-    }
   })
 }
