@@ -1,10 +1,10 @@
 // The report and the advice for several recordings.
 import random
-import server/scenarios { CommandResult }
+import server/scenarios { CommandResult, write_file }
 import ../main { with_tool }
 import ./drawn { DrawnFleet, fleet_arguments, within, write_fleet }
 import ./recordings { bursts, with_recordings }
-import ./tool { fleet_part, refusal, sleepfit, three_candidates }
+import ./tool { fleet_part, free, refusal, sleepfit, three_candidates }
 
 test "a fleet's whole report" with scenarios {
   timeouts = "--min-timeout 5ms --max-timeout 150ms --current 20ms"
@@ -120,6 +120,36 @@ test "a fleet may include standard input, and a skipped line names its recording
 
         """,
     }
+  })
+}
+
+test "a tab in a recording's name is replaced in its heading, its row and its warning"
+    with scenarios {
+  timeouts = "--min-timeout 10ms --max-timeout 60ms --current 35ms --step 20ms"
+  with_tool(() => {
+    write_file("unit\t7.txt", "3000\n1000\n14000\n")
+    write_file("b.txt", bursts(12, 80_000.0))
+    run = sleepfit("'unit\t7.txt' b.txt --devices 1 --devices 2 {free} {timeouts}")
+    expect run.exit_code == 0 and run.stderr == ""
+    expect run.stdout.starts_with("Recording unit\u{fffd}7.txt\n")
+    expect fleet_part(run) == """
+        timeout  idle  sleep  transition  latency  total
+           20ms     0      0           0        0      0
+           35ms     0      0           0        0      0  <- chosen, current
+           40ms     0      0           0        0      0
+           60ms     0      0           0        0      0
+
+      Expected cost for each recording, in uJ per second
+        devices  sleeps  chosen  current  own timeout  own cost  recording
+              1   0.31%       0        0         60ms         0  unit\u{fffd}7.txt
+              2  64.03%       0        0         60ms         0  b.txt
+
+      Chosen:  35ms costs 0 uJ per second.
+      Current: 35ms costs 0 uJ per second.
+      Keep the current timeout.
+      Warning: unit\u{fffd}7.txt: one gap, 14000, is 77.78% of the recorded time. Check that it's real.
+
+      """
   })
 }
 

@@ -2,8 +2,11 @@
 import server/scenarios { CommandResult, write_file }
 import ../main { with_tool }
 import ../samples { draw_gaps }
+import ./drawn { within }
 import ./recordings { as_lines, long_gaps, with_recordings }
-import ./tool { ending, free, missed_pauses_warning, one_gap_warning, sleepfit, three_candidates }
+import ./tool {
+  ending, free, missed_pauses_warning, one_gap_warning, refusal, sleepfit, three_candidates,
+}
 
 // Gaps that average 10 microseconds are likeliest at a rate of ln 1.1 per microsecond, so one
 // outlasts 20 microseconds with a chance of 1.1^-20. The costs were worked out from that.
@@ -116,5 +119,12 @@ test "a cheaper candidate that the device doesn't allow is left out" with scenar
       exit_code: 2,
       stderr: "{left_out}sleepfit: no candidate is within the allowed range\n",
     }
+  })
+}
+
+test "an expected cost that overflows is refused" with scenarios {
+  with_tool(() => {
+    expect sleepfit("--idle-power 1e308 --max-timeout 10s --current 100ms", input: long_gaps)
+      == refusal("the powers or prices are so large that the costs overflow")
   })
 }

@@ -2,7 +2,7 @@
 import server/scenarios { write_file }
 import ../main { with_tool }
 import ./recordings { with_recordings }
-import ./tool { refusal, sleepfit, three_candidates }
+import ./tool { priced_part, refusal, sleepfit, three_candidates }
 
 test "a file and standard input give the same report" with scenarios {
   with_tool(() => {
@@ -21,6 +21,34 @@ test "bad lines are reported by number, and the rest are used" with scenarios {
     expect run.stderr == """
       sleepfit: skipped line 1: expected a whole number of microseconds
       sleepfit: skipped line 4: the gap is negative
+
+      """
+  })
+}
+
+test "a sign, spaces and CRLF are read, and a repeated option takes its last value" with scenarios {
+  input = "gap_us\r\n 52000\t\r\n\r\n+130000\r\n17000\r\n9223372036854775808\r\n1.5\r\n"
+    + "210000\r\n299573\r\n189711\r\n138629\r\n104982\r\n79850\r\n59783\r\n43078\r\n28768\r\n16251\r\n5129"
+  with_tool(() => {
+    run = sleepfit("--current 1s --min-timeout 10ms --max-timeout 20ms --current 12ms", input)
+    expect run.exit_code == 1
+    expect run.stdout.starts_with("Read 14 gaps into 14 buckets, and skipped 3 lines.\n")
+    expect run.stderr == """
+      sleepfit: skipped line 1: expected a whole number of microseconds
+      sleepfit: skipped line 6: the gap doesn't fit in 63 bits
+      sleepfit: skipped line 7: expected a whole number of microseconds
+
+      """
+    expect priced_part(run) == """
+        timeout  sleeps   idle  sleep  transition  latency  total
+           10ms  90.27%  99.81  44.10       361.1    90.27  595.3  <- chosen
+           12ms  88.44%  118.6  43.20       353.8    88.44  604.0  <- current
+           15ms  85.77%  146.0  41.90       343.1    85.77  616.7
+           20ms  81.49%  189.9  39.81       326.0    81.49  637.2
+
+      Chosen:  10ms costs 595.3 uJ per gap, and sleeps in 90.27% of gaps.
+      Current: 12ms costs 604.0 uJ per gap, and sleeps in 88.44% of gaps.
+      Changing to 10ms saves 8.725 uJ per gap (1.44%).
 
       """
   })

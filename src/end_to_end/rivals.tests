@@ -9,8 +9,8 @@ import ./drawn { DrawnFleet, DrawnGaps, Ticks, fleet_arguments, in_micros, withi
 import ./doubts { doubts_by_hand, fleet_doubts_by_hand }
 import ./recordings { as_lines, bursts, timer_pause_warning, with_recordings, with_timer }
 import ./tool {
-  as_candidates, chosen_among, ending, final_warnings, fleet_part, priced_part, refusal, sleepfit,
-  timeout_arguments,
+  as_candidates, chosen_among, ending, final_warnings, fleet_part, free, priced_part, refusal,
+  sleepfit, timeout_arguments,
 }
 
 test "a timer that the fit smooths away gets a warning" with scenarios {
@@ -81,6 +81,27 @@ test "an unlisted current setting gets a warning if it saves more than 2%" with 
     expect under.exit_code == 0
     expect ending(under)
       == ["Changing to 20ms saves 44.23 uJ per gap (41.46%).", timer_pause_warning]
+  })
+}
+
+// Every gap outlasts both timeouts, and only idling costs anything.
+test "a rival that saves just 2% gets no warning" with scenarios {
+  gaps = "6456107 4258883 3237231 2564287 2061658 1660317"
+    + " 1326208 1040007 789680 567229 367062 185119"
+  only_idling = "{free} --idle-power 10 --wake-latency 0us"
+  timeouts = "--max-timeout 1s --current 98ms --candidate 100ms"
+  with_tool(() => {
+    run = sleepfit("{only_idling} {timeouts}", as_lines(gaps.words().list()))
+    expect run.exit_code == 0 and run.stderr == ""
+    expect priced_part(run) == """
+        timeout  sleeps   idle  sleep  transition  latency  total
+          100ms  95.25%  976.1      0           0        0  976.1  <- chosen
+
+      Chosen:  100ms costs 976.1 uJ per gap, and sleeps in 95.25% of gaps.
+      Current: 98ms costs 957.0 uJ per gap, and sleeps in 95.35% of gaps.
+      Changing to 100ms adds 19.06 uJ per gap. No allowed candidate is as cheap as the current timeout.
+
+      """
   })
 }
 

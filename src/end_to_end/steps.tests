@@ -174,6 +174,27 @@ test "a setting between steps is kept if every moved candidate costs more" with 
   })
 }
 
+test "a kept setting has its row between the multiples on either side" with scenarios {
+  timeouts = "--min-timeout 10ms --max-timeout 40ms --current 16ms --step 10ms"
+  with_tool(() => {
+    run = sleepfit(timeouts, bursts(410, 3000.0) + bursts(41, 600_000.0))
+    expect run.exit_code == 0 and run.stderr == ""
+    expect priced_part(run) == """
+        timeout  sleeps   idle  sleep  transition  latency  total
+           10ms  12.18%  37.11  26.63       48.73    12.18  124.6
+           16ms   9.27%  43.59  26.32       37.08    9.269  116.3  <- chosen, current
+           20ms   8.88%  47.39  26.14       35.53    8.884  117.9
+           30ms   8.62%  56.55  25.70       34.50    8.625  125.4
+           40ms   8.48%  65.53  25.27       33.91    8.477  133.2
+
+      Chosen:  16ms costs 116.3 uJ per gap, and sleeps in 9.27% of gaps.
+      Current: 16ms costs 116.3 uJ per gap, and sleeps in 9.27% of gaps.
+      Keep the current timeout.
+
+      """
+  })
+}
+
 test "a setting between steps is moved only for a gain, unless the candidates are listed"
     with scenarios {
   timeouts = "--min-timeout 10ms --max-timeout 75ms --current 73ms --step 10ms"
@@ -208,6 +229,34 @@ test "a fleet keeps a cheaper setting between steps, and its own timeouts are mu
 
       Chosen:  80ms costs 6779 uJ per second.
       Current: 80ms costs 6779 uJ per second.
+      Keep the current timeout.
+
+      """
+  })
+}
+
+test "every own timeout can cost more than the setting that the fleet keeps" with scenarios {
+  timeouts = "--min-timeout 10ms --max-timeout 60ms --current 22ms --step 15ms"
+  with_tool(() => {
+    write_file("north.txt", bursts(480, 4500.0) + bursts(48, 250_000.0))
+    write_file("south.txt", bursts(490, 4000.0) + bursts(36, 500_000.0))
+    run = sleepfit("north.txt south.txt --devices 40 --devices 25 {timeouts}")
+    expect run.exit_code == 0 and run.stderr == ""
+    expect fleet_part(run) == """
+        timeout  idle  sleep  transition  latency  total
+           15ms  1780  415.3        1454    363.5   4013
+           22ms  2008  404.4        1117    279.1   3809  <- chosen, current
+           30ms  2231  393.8        1021    255.3   3901
+           45ms  2619  375.3       957.1    239.3   4191
+           60ms  2986  357.8       907.7    226.9   4479
+
+      Expected cost for each recording, in uJ per second
+        devices  sleeps  chosen  current  own timeout  own cost  recording
+             40   9.01%    4450     4450         30ms      4549  north.txt
+             25   6.92%    2782     2782         30ms      2865  south.txt
+
+      Chosen:  22ms costs 3809 uJ per second.
+      Current: 22ms costs 3809 uJ per second.
       Keep the current timeout.
 
       """

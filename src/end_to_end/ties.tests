@@ -16,6 +16,28 @@ test "the best setting isn't given up for a rounding error" with scenarios {
   })
 }
 
+test "a saving is no tie, however small it is" with scenarios {
+  with_tool(() => {
+    run = sleepfit("--min-timeout 10ms --max-timeout 30ms --current 15ms", bursts(50, 1000.0))
+    expect run.exit_code == 0 and run.stderr == ""
+    expect priced_part(run) == """
+        timeout  sleeps   idle      sleep  transition    latency  total
+           10ms  <0.01%  10.38   2.006e-5     0.01623   0.004057  10.40
+           12ms  <0.01%  10.38   2.654e-6    0.002147  0.0005368  10.39
+           15ms  <0.01%  10.38   1.278e-7   0.0001034   2.584e-5  10.38  <- current
+           20ms  <0.01%  10.38  8.138e-10    6.584e-7   1.646e-7  10.38
+           25ms  <0.01%  10.38  5.184e-12    4.194e-9   1.048e-9  10.38
+           30ms  <0.01%  10.38     <1e-12   2.671e-11  6.678e-12  10.38  <- chosen
+
+      Chosen:  30ms costs 10.38 uJ per gap, and sleeps in <0.01% of gaps.
+      Current: 15ms costs 10.38 uJ per gap, and sleeps in <0.01% of gaps.
+      Changing to 30ms saves 0.0001267 uJ per gap (<0.01%).
+      Warning: no gap is as long as 30ms. Check that the recording missed no pauses.
+
+      """
+  })
+}
+
 test "if sleeping changes nothing, an allowed candidate is kept, or else the longest is chosen"
     with scenarios {
   with_tool(() => {
@@ -31,6 +53,27 @@ test "if sleeping changes nothing, an allowed candidate is kept, or else the lon
       one_gap_warning(1000, "100.00%"),
       missed_pauses_warning("2s"),
     ]
+  })
+}
+
+test "a tie goes to the longest listed candidate, if the current setting isn't listed"
+    with scenarios {
+  listed = "--candidate 40ms --candidate 10ms --candidate 20ms"
+  with_tool(() => {
+    run = sleepfit("{free} --max-timeout 1s --current 5ms {listed}", bursts(12, 4000.0))
+    expect run.exit_code == 0 and run.stderr == ""
+    expect priced_part(run) == """
+        timeout  sleeps  idle  sleep  transition  latency  total
+           10ms   7.49%     0      0           0        0      0
+           20ms   0.56%     0      0           0        0      0
+           40ms  <0.01%     0      0           0        0      0  <- chosen
+
+      Chosen:  40ms costs 0 uJ per gap, and sleeps in <0.01% of gaps.
+      Current: 5ms costs 0 uJ per gap, and sleeps in 27.37% of gaps.
+      Changing to 40ms makes no difference to the cost.
+      Warning: no gap is as long as 40ms. Check that the recording missed no pauses.
+
+      """
   })
 }
 
