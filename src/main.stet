@@ -3,60 +3,21 @@ import cli
 import io
 import system
 import time
-import ./choice { Choice, Range, Refusal, TimeStep }
-import ./energy { Amount, Cost, Device, Time }
+import ./choice { Choice, Refusal }
+import ./energy { Cost, Time }
 import ./fitting
 import ./fleet { Devices, FleetAdvice, Member, Model }
 import ./hindsight { Objection }
 import ./mixture { Mixture }
+import ./options { Options }
+import ./options_spec {
+  allows, device_of, is_candidate, is_free_to_stay, is_keepable, is_none_allowed, is_reachable,
+  is_rival, is_tallied_for,
+}
 import ./recording { Recording, gap_on, is_bad }
 import ./report
 import ./tariff { spent }
 import ./units
-
-// Picks the deep-sleep timeout with the lowest expected energy for a recording of idle gaps.
-// Several recordings are a fleet. Each is fitted by itself, and they get the one timeout that costs
-// the least per second, averaged over all their devices.
-// For a device that's set in steps, give --step. Any change that's advised is then to a multiple.
-data Options {
-  // one gap per line, in whole microseconds (- or none: standard input)
-  files: List<cli.FileOrDash>,
-  devices: List<Devices>,     // devices for each FILE, in the same order, or else 1 each
-  idle_power: Amount,         // power drawn while idle, in milliwatts
-  sleep_power: Amount,        // power drawn in deep sleep, in milliwatts
-  transition_energy: Amount,  // energy to enter sleep and wake again, in microjoules
-  wake_latency: Time,         // how long waking delays a request, such as 2ms
-  latency_price: Amount,      // price of a millisecond of wake latency, in microjoules
-  min_timeout: Time,          // shortest timeout that the device allows
-  max_timeout: Time,          // longest timeout that the device allows
-  current: Time,              // the timeout that it uses now
-  candidates: List<Time>,     // a timeout to try, in place of round numbers across the range
-  step: TimeStep?,            // move each candidate to the nearest multiple of this in the range
-}
-  where min_timeout <= max_timeout, "--min-timeout is above --max-timeout",
-    devices.is_empty() or devices.size == max(files.size, 1),
-    "give --devices once for each recording, or not at all",
-    files.count(file => file.file() is none) <= 1, "only one recording can be standard input"
-
-Options is cli.Cli {
-  files as "FILE",
-  devices as "--devices N",
-  idle_power as "--idle-power MW",
-  sleep_power as "--sleep-power MW",
-  transition_energy as "--transition-energy UJ",
-  latency_price as "--latency-price UJ",
-  candidates as "--candidate"
-}
-
-fn Options.device(self) -> Device {
-  Device {
-    idle_power: @idle_power,
-    sleep_power: @sleep_power,
-    transition_energy: @transition_energy,
-    wake_latency: @wake_latency,
-    latency_price: @latency_price,
-  }
-}
 
 data Advice { mixture: Mixture, choice: Choice }
 
@@ -115,24 +76,6 @@ fn read_recording(file: cli.FileOrDash?, label: Str, timeouts: [Time]) -> Record
   recording
 }
 
-fn Options.range(self) -> Range { Range { shortest: @min_timeout, longest: @max_timeout } }
-
-fn Options.candidates_or_defaults(self) -> List<Time> {
-  if @candidates.is_empty() { choice.default_candidates(@range(), @current) } else { @candidates }
-}
-
-fn Options.candidates_to_price(self) -> List<Time> {
-  step = @step else return @candidates_or_defaults()
-  choice.in_steps(@range(), step, @candidates_or_defaults())
-}
-
-// A user who lists no candidates is never told to leave an allowed setting for no gain. A step can
-// move that setting out of the candidates, so it's put back if none of them costs less.
-fn Options.may_keep_current(self) -> Bool { @candidates.is_empty() and @range().allows(@current) }
-
-// The current setting is tried on the recorded gaps even if it isn't a candidate.
-fn Options.timeouts_to_tally(self) -> List<Time> { @candidates_to_price() + [@current] }
-
 type Unusable { message: Text }
 
 fn read_member(file: cli.FileOrDash, devices: Devices, timeouts: [Time]) -> Member {
@@ -189,7 +132,8 @@ fn read_fleet(options: Options) -> List<Member> {
   }
 
   claim if succeeds {
-    result.size == options.files.size and every member in result { is_tallied_for(options, member) }
+    result.size == options.files.size
+      and every member in result { is_tallied_for(options, member.recording) }
   }
 
   timeouts = options.timeouts_to_tally()
@@ -214,61 +158,8 @@ fn warn_of_left_out_candidates(options: Options) {
   }
 }
 
-// These read the options for themselves, so that the claims notice one that's passed on
-// wrongly.
-spec fn allows(options: Options, timeout: Time) -> Bool {
-  options.min_timeout <= timeout <= options.max_timeout
-}
-
-spec fn device_of(options: Options) -> Device {
-  Device {
-    idle_power: options.idle_power,
-    sleep_power: options.sleep_power,
-    transition_energy: options.transition_energy,
-    wake_latency: options.wake_latency,
-    latency_price: options.latency_price,
-  }
-}
-
 spec fn cost_of(options: Options, mixture: Mixture, timeout: Time) -> Cost {
   device_of(options).expected_cost(mixture, timeout)
-}
-
-spec fn is_candidate(options: Options, timeout: Time) -> Bool {
-  range = Range { shortest: options.min_timeout, longest: options.max_timeout }
-  given = if options.candidates.is_empty() {
-    choice.default_candidates(range, options.current)
-  } else {
-    options.candidates
-  }
-
-  step = options.step else return given.has(timeout)
-  choice.in_steps(range, step, given).has(timeout)
-}
-
-spec fn is_none_allowed(options: Options) -> Bool {
-  (not options.candidates.is_empty()
-      and not options.candidates.any(timeout => allows(options, timeout)))
-    or (options.step is some(step) and every timeout: Time {
-      not choice.is_allowed_multiple(options.range(), step, timeout)
-    })
-}
-
-// Only this can be chosen without being a candidate.
-spec fn is_keepable(options: Options, timeout: Time) -> Bool {
-  options.step is not none and options.candidates.is_empty() and timeout == options.current
-}
-
-// The current setting is allowed, and the user hasn't listed candidates that leave it out.
-spec fn is_free_to_stay(options: Options) -> Bool {
-  allows(options, options.current)
-    and (options.candidates.is_empty() or is_candidate(options, options.current))
-}
-
-// The user can send it, or has it already.
-spec fn is_reachable(options: Options, timeout: Time) -> Bool {
-  step = options.step else return true
-  timeout.micros() % step.micros() == 0 or timeout == options.current
 }
 
 fn advise(options: Options, recording: Recording) -> Advice {
@@ -358,19 +249,12 @@ fn advise(options: Options, recording: Recording) -> Advice {
   Advice { mixture, choice: found }
 }
 
-spec fn is_rival(options: Options, timeout: Time) -> Bool {
-  (is_candidate(options, timeout) or timeout == options.current) and allows(options, timeout)
-}
-
 spec fn recorded_cost(options: Options, recording: Recording, timeout: Time) -> Int {
   spent(device_of(options), recording.histogram.gaps, timeout)
 }
 
 fn cross_check(options: Options, recording: Recording, chosen: Time) -> Objection? {
-  proved require every timeout: Time {
-    recording.tally.timeouts.has(timeout)
-      == (is_candidate(options, timeout) or timeout == options.current)
-  }
+  proved require is_tallied_for(options, recording)
 
   claim if fails {
     any timeout: Time {
@@ -514,15 +398,8 @@ spec fn fleet_recorded_cost(options: Options, members: [Member], timeout: Time) 
   hindsight.fleet_spent(device_of(options), members, timeout)
 }
 
-spec fn is_tallied_for(options: Options, member: Member) -> Bool {
-  every timeout: Time {
-    member.recording.tally.timeouts.has(timeout)
-      == (is_candidate(options, timeout) or timeout == options.current)
-  }
-}
-
 fn cross_check_fleet(options: Options, members: [Member], chosen: Time) -> Objection? {
-  proved require not members.is_empty() and is_tallied_for(options, members[0])
+  proved require not members.is_empty() and is_tallied_for(options, members[0].recording)
 
   claim if fails {
     any timeout: Time {

@@ -2,6 +2,7 @@
 // the same steps as it does.
 import server/scenarios
 import ./buckets { Gap }
+import ./choice { TimeStep }
 import ./samples { member_of }
 
 // Runs a scene on a simulated machine that has the command, and a small recording named gaps.
