@@ -3,6 +3,7 @@
 import server/scenarios
 import ./buckets { Gap }
 import ./choice { TimeStep }
+import ./fleet { Devices }
 import ./samples { member_of }
 
 // Runs a scene on a simulated machine that has the command, and a small recording named gaps.
