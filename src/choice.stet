@@ -118,99 +118,112 @@ pub table Refusal | message: LogLine {
   overflow        | "the powers or prices are so large that the costs overflow"
 }
 
-// `curve` has the cost of each allowed candidate, shortest first.
+// What a timeout is chosen from. With `may_add_current`, the current setting can be kept even if it
+// isn't a candidate, as when a step has moved it.
+pub data Menu { range: Range, candidates: List<Time>, current: Time, may_add_current: Bool = false }
+
+// `curve` has the cost of the choice and of each allowed candidate, shortest first.
 pub data Choice { curve: List<Cost>, best: Cost, current: Cost }
 
-pub fn Choice.changes_for_no_gain(self) -> Bool {
-  @best.timeout != @current.timeout and @best.total >= @current.total
-}
-
-pub fn choose(
-  device: Device,
-  mixture: Mixture,
-  range: Range,
-  candidates: [Time],
-  current: Time,
-) -> Choice {
-  claim fails Refusal.none_allowed == not candidates.any(timeout => range.allows(timeout))
-  claim if fails Refusal.overflow {
-    not device.expected_cost(mixture, current).total.is_finite() or any timeout in candidates {
-      range.allows(timeout) and not device.expected_cost(mixture, timeout).total.is_finite()
-    }
-  }
-
-  // The choice is a candidate that the device allows, and its cost is the model's.
-  claim if succeeds {
-    candidates.has(result.best.timeout)
-      and range.shortest <= result.best.timeout <= range.longest
-      and identical(result.best, device.expected_cost(mixture, result.best.timeout))
-  }
-
-  // No other candidate that it allows is cheaper.
-  claim if succeeds {
-    every timeout in candidates {
-      if range.shortest <= timeout <= range.longest {
-        result.best.total <= device.expected_cost(mixture, timeout).total
-      }
-    }
-  }
-
-  // A tie goes to the current setting if that's an allowed candidate, and otherwise to the longest.
-  claim if succeeds
-      and result.best.timeout != current
-      and candidates.has(current)
-      and range.allows(current) {
-    result.best.total < result.current.total
-  }
-
-  claim if succeeds and result.best.timeout != current {
-    every timeout in candidates {
-      if result.best.timeout < timeout <= range.longest {
-        result.best.total < device.expected_cost(mixture, timeout).total
-      }
-    }
-  }
-
-  // The curve has the model's cost for each allowed candidate, and nothing else.
-  claim if succeeds {
-    every cost in result.curve {
-      candidates.has(cost.timeout)
-        and range.allows(cost.timeout)
-        and identical(cost, device.expected_cost(mixture, cost.timeout))
-    }
-  }
-
-  claim if succeeds {
-    every timeout in candidates {
-      if range.allows(timeout) {
-        any cost in result.curve { cost.timeout == timeout }
-      }
-    }
-  }
-
-  claim if succeeds {
-    identical(result.current, device.expected_cost(mixture, current))
-  }
-
-  choose_by(range, candidates, current, timeout => device.expected_cost(mixture, timeout))
-}
-
-// The rule for choosing, however a timeout is priced.
-pub fn choose_by(
-  range: Range,
-  candidates: [Time],
-  current: Time,
-  price: fn(Time) -> Cost,
-) -> Choice {
-  timeouts = allowed_in_order(range, candidates)
-  curve = timeouts.map(price)
-  current_cost = price(current)
+// The whole rule for choosing, however a timeout is priced. A change takes a firmware update, so
+// the current setting is kept unless an allowed candidate costs less. That needs it to be allowed,
+// and to be a candidate or one that may be added. Otherwise the cheapest allowed candidate wins, or
+// the longest of those that tie.
+pub fn choose_by(menu: Menu, price: fn(Time) -> Cost) -> Choice {
+  timeouts = allowed_in_order(menu.range, menu.candidates)
+  var curve = timeouts.map(price)
+  current = price(menu.current)
   cheapest = curve[last_cheapest(curve) else fail Refusal.none_allowed]
-  if not (curve.all(cost => cost.total.is_finite()) and current_cost.total.is_finite()) {
+  if not (curve.all(cost => cost.total.is_finite()) and current.total.is_finite()) {
     fail Refusal.overflow
   }
 
-  // A change takes a firmware update, so the current setting wins a tie.
-  keeps_current = timeouts.has(current) and current_cost.total <= cheapest.total
-  Choice { curve, best: if keeps_current { current_cost } else { cheapest }, current: current_cost }
+  is_candidate = timeouts.has(menu.current)
+  may_keep = is_candidate or (menu.may_add_current and menu.range.allows(menu.current))
+  if not may_keep or cheapest.total < current.total {
+    return Choice { curve, best: cheapest, current }
+  }
+
+  // A setting that's kept has a row, even if it wasn't a candidate.
+  if not is_candidate {
+    curve.insert(timeouts.count(timeout => timeout < menu.current), current)
+  }
+
+  Choice { curve, best: current, current }
+}
+
+// Chooses for one recording, by the cost for a gap.
+pub fn choose(device: Device, mixture: Mixture, menu: Menu) -> Choice {
+  claim fails Refusal.none_allowed == has_none_allowed(menu)
+  claim if fails Refusal.overflow {
+    not device.expected_cost(mixture, menu.current).total.is_finite()
+      or any timeout in menu.candidates {
+        menu.range.allows(timeout) and not device.expected_cost(mixture, timeout).total.is_finite()
+      }
+  }
+
+  claim if succeeds {
+    follows_rule(result, menu, timeout => device.expected_cost(mixture, timeout))
+  }
+
+  choose_by(menu, timeout => device.expected_cost(mixture, timeout))
+}
+
+// The claims on a choice, for one recording or a fleet.
+pub spec fn follows_rule(found: Choice, menu: Menu, price: fn(Time) -> Cost) -> Bool {
+  is_on_menu(found.best.timeout, menu)
+    and is_priced(found, menu, price)
+    and is_cheapest(found.best, menu, price)
+    and changes_only_for_gain(found, menu)
+    and is_curve(found, menu, price)
+}
+
+pub spec fn has_none_allowed(menu: Menu) -> Bool {
+  not menu.candidates.any(timeout => is_allowed(timeout, menu))
+}
+
+spec fn is_allowed(timeout: Time, menu: Menu) -> Bool {
+  menu.range.shortest <= timeout <= menu.range.longest
+}
+
+// It's allowed, and is a candidate or else a current setting that may be added.
+pub spec fn is_on_menu(timeout: Time, menu: Menu) -> Bool {
+  is_allowed(timeout, menu)
+    and (menu.candidates.has(timeout) or (menu.may_add_current and timeout == menu.current))
+}
+
+spec fn is_priced(found: Choice, menu: Menu, price: fn(Time) -> Cost) -> Bool {
+  identical(found.best, price(found.best.timeout)) and identical(found.current, price(menu.current))
+}
+
+// No allowed candidate is cheaper. A change is to the longest of those that tie.
+spec fn is_cheapest(best: Cost, menu: Menu, price: fn(Time) -> Cost) -> Bool {
+  every timeout in menu.candidates {
+    if is_allowed(timeout, menu) {
+      total = price(timeout).total
+      best.total < total
+        or (best.total == total and (best.timeout == menu.current or timeout <= best.timeout))
+    }
+  }
+}
+
+spec fn changes_only_for_gain(found: Choice, menu: Menu) -> Bool {
+  if is_on_menu(menu.current, menu) and found.best.timeout != menu.current {
+    found.best.total < found.current.total
+  }
+}
+
+// The curve has the cost of the choice and of each allowed candidate, and nothing else.
+spec fn is_curve(found: Choice, menu: Menu, price: fn(Time) -> Cost) -> Bool {
+  (any cost in found.curve { cost.timeout == found.best.timeout })
+    and (every timeout in menu.candidates {
+      if is_allowed(timeout, menu) {
+        any cost in found.curve { cost.timeout == timeout }
+      }
+    })
+    and every cost in found.curve {
+      (menu.candidates.has(cost.timeout) or cost.timeout == found.best.timeout)
+        and is_allowed(cost.timeout, menu)
+        and identical(cost, price(cost.timeout))
+    }
 }

@@ -1,4 +1,4 @@
-import ./samples { mixture_of, sensor }
+import ./samples { default_menu, mixture_of, sensor }
 
 const wide = Range { shortest: 1ms, longest: 10s }
 
@@ -8,7 +8,7 @@ fn best_for(
   device: Device = sensor,
   current: Time = 1s,
 ) -> Duration {
-  choose(device, mixture_of(parts), range, default_candidates(range, current), current).best.timeout
+  choose(device, mixture_of(parts), default_menu(range, current)).best.timeout
 }
 
 // One exponential has no memory, so waiting tells the device nothing.
@@ -37,22 +37,46 @@ test "a tie goes to an allowed current setting, or else to the longest timeout" 
   expect best_for([(1.0, 1000.0)], device: free, current: each(0s, 11s)) == 10s
 }
 
+// Of these, 22 ms is the cheapest, and then 20 ms.
+test "a setting that isn't a candidate is kept only if it may be added, is allowed and is unbeaten" {
+  mixture = mixture_of([(0.9, 4500.0), (0.1, 250_000.0)])
+  menu = Menu { range: wide, candidates: [30ms, 20ms], current: 22ms, may_add_current: true }
+  kept = choose(sensor, mixture, menu)
+  expect kept.best == kept.current and kept.curve.map(cost => cost.timeout) == [20ms, 22ms, 30ms]
+
+  for other in [Menu { ..menu, may_add_current: false }, Menu { ..menu, current: 25ms }] {
+    found = choose(sensor, mixture, other)
+    expect found.best.timeout == 20ms and found.curve.map(cost => cost.timeout) == [20ms, 30ms]
+  }
+
+  narrow = Menu { ..menu, range: Range { shortest: 23ms, longest: 1s } }
+  expect choose(sensor, mixture, narrow).curve.map(cost => cost.timeout) == [30ms]
+}
+
 test "the curve has each allowed candidate once, in order" {
-  choice = choose(sensor, mixture_of([(1.0, 1e6)]), wide, [5s, 0s, 2ms, 1m, 5s], 0s)
+  choice = choose(sensor, mixture_of([(1.0, 1e6)]), Menu {
+    range: wide,
+    candidates: [5s, 0s, 2ms, 1m, 5s],
+    current: 0s,
+  })
+
   expect choice.curve.map(cost => cost.timeout) == [2ms, 5s]
   expect choice.best.timeout == 2ms and choice.current.timeout == 0s
 }
 
 test "there's no choice without a candidate, or when costs overflow" {
   mixture = mixture_of([(1.0, 1e6)])
-  expect choose(sensor, mixture, wide, [0s, 1m], 1s) fails Refusal.none_allowed
-  expect choose(
-    Device { ..sensor, idle_power: 1e308 },
-    mixture,
-    wide,
-    [1s],
-    1s,
-  ) fails Refusal.overflow
+  expect choose(sensor, mixture, Menu {
+    range: wide,
+    candidates: [0s, 1m],
+    current: 1s,
+  }) fails Refusal.none_allowed
+
+  expect choose(Device { ..sensor, idle_power: 1e308 }, mixture, Menu {
+    range: wide,
+    candidates: [1s],
+    current: 1s,
+  }) fails Refusal.overflow
 }
 
 test "the default candidates are the ends, the current setting and round numbers" {
@@ -78,7 +102,7 @@ test "any range has a choice, which leaves an allowed setting only for a gain" (
   current: Time,
 ) {
   mixture = mixture_of([(0.9, 4500.0), (0.1, 250_000.0)])
-  choice = choose(sensor, mixture, range, default_candidates(range, current), current)
+  choice = choose(sensor, mixture, default_menu(range, current))
   expect range.allows(choice.best.timeout)
   if range.allows(current) {
     expect choice.best == choice.current or choice.best.total < choice.current.total

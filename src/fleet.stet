@@ -1,7 +1,7 @@
 // Picks one timeout for several kinds of device. A quiet device's gap covers far more time than a
 // busy one's, so the costs here are for a second and not for a gap.
 import math
-import ./choice { Choice, Range, Refusal }
+import ./choice { Choice, Menu, Refusal, follows_rule, has_none_allowed, is_on_menu }
 import ./energy { Cost, Device, Time }
 import ./fitting
 import ./mixture { Mixture }
@@ -57,118 +57,22 @@ fn has_finite_parts(cost: Cost) -> Bool {
   [cost.idle, cost.sleep, cost.transition, cost.latency].all(part => part.is_finite())
 }
 
-// No allowed candidate is cheaper. A change is to the longest of those that tie.
-spec fn is_cheapest(
-  best: Cost,
-  device: Device,
-  models: [Model],
-  range: Range,
-  candidates: [Time],
-  current: Time,
-) -> Bool {
-  every timeout in candidates {
-    if range.allows(timeout) {
-      total = expected_cost(device, models, timeout).total
-      best.total < total
-        or (best.total == total and (best.timeout == current or timeout <= best.timeout))
-    }
-  }
-}
-
-spec fn is_unbeaten(
-  current: Time,
-  device: Device,
-  models: [Model],
-  range: Range,
-  candidates: [Time],
-) -> Bool {
-  every timeout in candidates {
-    if range.allows(timeout) {
-      expected_cost(device, models, current).total <= expected_cost(device, models, timeout).total
-    }
-  }
-}
-
-// It has the cost of each allowed candidate, and nothing else.
-spec fn is_curve(
-  curve: [Cost],
-  device: Device,
-  models: [Model],
-  range: Range,
-  candidates: [Time],
-) -> Bool {
-  (every timeout in candidates {
-    if range.allows(timeout) {
-      any cost in curve { cost.timeout == timeout }
-    }
-  })
-    and every cost in curve {
-      candidates.has(cost.timeout)
-        and range.allows(cost.timeout)
-        and identical(cost, expected_cost(device, models, cost.timeout))
-    }
-}
-
-spec fn overflows(
-  device: Device,
-  models: [Model],
-  range: Range,
-  candidates: [Time],
-  current: Time,
-) -> Bool {
-  not expected_cost(device, models, current).total.is_finite() or any timeout in candidates {
+// The current setting's total overflows, or some figure does for a timeout that could have a row.
+spec fn overflows(device: Device, models: [Model], menu: Menu) -> Bool {
+  not expected_cost(device, models, menu.current).total.is_finite() or any timeout: Time {
     cost = expected_cost(device, models, timeout)
-    range.allows(timeout) and not (cost.total.is_finite() and has_finite_parts(cost))
+    is_on_menu(timeout, menu) and not (cost.total.is_finite() and has_finite_parts(cost))
   }
 }
 
-// The choice is allowed, and both it and the current setting are priced for the fleet.
-spec fn is_priced(
-  found: Choice,
-  device: Device,
-  models: [Model],
-  range: Range,
-  current: Time,
-) -> Bool {
-  range.allows(found.best.timeout)
-    and identical(found.best, expected_cost(device, models, found.best.timeout))
-    and identical(found.current, expected_cost(device, models, current))
-}
-
-fn choose(
-  device: Device,
-  models: [Model],
-  range: Range,
-  candidates: [Time],
-  current: Time,
-) -> Choice {
-  claim fails Refusal.none_allowed == not candidates.any(timeout => range.allows(timeout))
-  claim if fails Refusal.overflow { overflows(device, models, range, candidates, current) }
-
+fn choose(device: Device, models: [Model], menu: Menu) -> Choice {
+  claim fails Refusal.none_allowed == has_none_allowed(menu)
+  claim if fails Refusal.overflow { overflows(device, models, menu) }
   claim if succeeds {
-    candidates.has(result.best.timeout) and is_priced(result, device, models, range, current)
+    follows_rule(result, menu, timeout => expected_cost(device, models, timeout))
   }
 
-  claim if succeeds {
-    is_cheapest(result.best, device, models, range, candidates, current)
-  }
-
-  claim if succeeds and candidates.has(current) and range.allows(current) {
-    result.best.timeout == current or result.best.total < result.current.total
-  }
-
-  claim if succeeds { is_curve(result.curve, device, models, range, candidates) }
-
-  found =
-    choice.choose_by(range, candidates, current, timeout => expected_cost(device, models, timeout))
-  prove every timeout in candidates {
-    if range.allows(timeout) {
-      any cost in found.curve {
-        cost.timeout == timeout and identical(cost, expected_cost(device, models, timeout))
-      }
-    }
-  }
-
+  found = choice.choose_by(menu, timeout => expected_cost(device, models, timeout))
   if not found.curve.all(has_finite_parts) { fail Refusal.overflow }
   found
 }
@@ -184,64 +88,33 @@ pub fn Member.model(self) -> Model {
   Model { devices: @devices, mixture: fitting.fit(@recording.histogram.occupied()) }
 }
 
-// With `may_keep_current`, the fleet keeps its setting unless some candidate is cheaper.
-pub fn advise(
-  device: Device,
-  models: [Model],
-  range: Range,
-  candidates: [Time],
-  current: Time,
-  may_keep_current: Bool,
-) -> FleetAdvice {
-  claim fails Refusal.none_allowed == not candidates.any(timeout => range.allows(timeout))
+pub fn advise(device: Device, models: [Model], menu: Menu) -> FleetAdvice {
+  claim fails Refusal.none_allowed == has_none_allowed(menu)
 
   // Otherwise it's refused only if a cost overflows, for the fleet or for one recording alone.
   claim if fails Refusal.overflow {
-    overflows(device, models, range, candidates, current)
-      or (may_keep_current and overflows(device, models, range, candidates + [current], current))
-      or any model in models {
-        choice.choose(device, model.mixture, range, candidates, current) fails Refusal.overflow
-      }
+    overflows(device, models, menu) or any model in models {
+      choice.choose(device, model.mixture, Menu {
+        ..menu,
+        may_add_current: false,
+      }) fails Refusal.overflow
+    }
   }
 
   claim if succeeds {
-    is_cheapest(result.choice.best, device, models, range, candidates, current)
-      and is_curve(
-        result.choice.curve,
-        device,
-        models,
-        range,
-        candidates + [result.choice.best.timeout],
-      )
+    follows_rule(result.choice, menu, timeout => expected_cost(device, models, timeout))
   }
 
-  claim if succeeds { is_priced(result.choice, device, models, range, current) }
-  claim if succeeds and (may_keep_current or candidates.has(current)) and range.allows(current) {
-    result.choice.best.timeout == current or result.choice.best.total < result.choice.current.total
-  }
+  found = choose(device, models, menu)
 
-  claim if succeeds and not candidates.has(result.choice.best.timeout) {
-    may_keep_current
-      and result.choice.best.timeout == current
-      and is_unbeaten(current, device, models, range, candidates)
-  }
-
-  var found = choose(device, models, range, candidates, current)
-  if may_keep_current and found.changes_for_no_gain() {
-    prove is_unbeaten(current, device, models, range, candidates)
-    found = choose(device, models, range, candidates + [current], current)
-    prove if range.allows(current) { found.best.total <= found.current.total }
-    prove if range.allows(current) { found.best.timeout == current }
-  }
-
-  prove is_curve(found.curve, device, models, range, candidates + [found.best.timeout])
-
+  // A recording's own timeout is always a candidate, even if the fleet keeps a setting that isn't.
+  own_menu = Menu { ..menu, may_add_current: false }
   var stakes = List<Stake>()
   for model in models {
-    alone = choice.choose(device, model.mixture, range, candidates, current)
+    alone = choice.choose(device, model.mixture, own_menu)
     stakes.push(Stake {
       chosen: cost_per_second(device, model.mixture, found.best.timeout),
-      current: cost_per_second(device, model.mixture, current),
+      current: cost_per_second(device, model.mixture, menu.current),
       own: cost_per_second(device, model.mixture, alone.best.timeout),
     })
   }

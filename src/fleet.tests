@@ -1,6 +1,6 @@
 import random
-import ./choice { default_candidates }
-import ./samples { is_within, member_of, mixture_of, sensor }
+import ./choice { Range, default_candidates }
+import ./samples { default_menu, is_within, member_of, mixture_of, sensor }
 
 const wide = Range { shortest: 1ms, longest: 10s }
 
@@ -10,7 +10,7 @@ fn simple(devices: Devices, mean: F64) -> Model {
 }
 
 fn choice_for(models: [Model], device: Device = sensor) -> Choice {
-  choose(device, models, wide, default_candidates(wide, 1s), 1s)
+  choose(device, models, default_menu(wide, 1s))
 }
 
 // One kind wakes ten times a second, and the other once in two seconds.
@@ -85,10 +85,11 @@ test "a cost per second can overflow, but a billion devices don't make it" {
 test "at the very edge of a float's range, every figure is finite or the choice is refused" {
   steps_down = each(0..3)
   edge = F64.max_value() / 1000.0
+  menu = Menu { range: wide, candidates: [1s], current: 1s }
   for mean in 100..200 {
     model = Model { devices: 1, mixture: mixture_of([(0.3, F64(mean)), (0.7, 50.0)]) }
     device = Device { ..sensor, idle_power: F64.from_bits(edge.bits() - u64(steps_down)) }
-    found = choose(device, [model, model], wide, [1s], 1s) catch e {
+    found = choose(device, [model, model], menu) catch e {
       expect e == Refusal.overflow
       continue
     }
@@ -102,7 +103,7 @@ type Recordings = List<(Devices, u32, u16)> where 2 <= it.size <= 3
 test "no recording does better under the fleet's timeout than under its own" (drawn: Recordings) {
   members = drawn.map(((devices, long, short)) => member_of(devices, [], [Int(long) + 1, short]))
   models = members.map(member => member.model())
-  advice = advise(sensor, models, wide, default_candidates(wide, 1s), 1s, may_keep_current: true)
+  advice = advise(sensor, models, default_menu(wide, 1s))
   for stake in advice.stakes {
     expect stake.chosen.timeout == advice.choice.best.timeout and stake.current.timeout == 1s
     expect stake.own.total <= stake.chosen.total and stake.own.total <= stake.current.total

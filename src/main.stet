@@ -131,23 +131,8 @@ fn advise(options: Options, recording: Recording) -> Advice {
     result.choice.best.total < result.choice.current.total
   }
 
-  (device, range, current) = (options.device(), options.range(), options.current)
-  candidates = options.candidates_to_price()
-  prove every timeout: Time { candidates.has(timeout) == is_candidate(options, timeout) }
-  prove every timeout in candidates { is_reachable(options, timeout) }
   mixture = fitting.fit(recording.histogram.occupied())
-  var found = choice.choose(device, mixture, range, candidates, current)
-  if options.may_keep_current() and found.changes_for_no_gain() {
-    prove every timeout in candidates {
-      if range.allows(timeout) {
-        found.current.total <= cost_of(options, mixture, timeout).total
-      }
-    }
-
-    found = choice.choose(device, mixture, range, candidates + [current], current)
-  }
-
-  Advice { mixture, choice: found }
+  Advice { mixture, choice: choice.choose(options.device(), mixture, options.menu()) }
 }
 
 spec fn recorded_cost(options: Options, recording: Recording, timeout: Time) -> Int {
@@ -281,18 +266,7 @@ fn advise_fleet(options: Options, members: [Member]) -> FleetAdvice {
     }
   }
 
-  candidates = options.candidates_to_price()
-  prove every timeout: Time { candidates.has(timeout) == is_candidate(options, timeout) }
-  prove every timeout in candidates { is_reachable(options, timeout) }
-  models = members.map(member => member.model())
-  fleet.advise(
-    options.device(),
-    models,
-    options.range(),
-    candidates,
-    options.current,
-    options.may_keep_current(),
-  )
+  fleet.advise(options.device(), members.map(member => member.model()), options.menu())
 }
 
 spec fn fleet_recorded_cost(options: Options, members: [Member], timeout: Time) -> Int {

@@ -1,6 +1,6 @@
 // The command line, and what follows from it: the device, its range and the candidates.
 import cli
-import ./choice { Range, TimeStep }
+import ./choice { Menu, Range, TimeStep }
 import ./energy { Amount, Device, Time }
 import ./fleet { Devices }
 
@@ -54,15 +54,20 @@ fn Options.candidates_or_defaults(self) -> List<Time> {
   if @candidates.is_empty() { choice.default_candidates(@range(), @current) } else { @candidates }
 }
 
-pub fn Options.candidates_to_price(self) -> List<Time> {
+fn Options.candidates_to_price(self) -> List<Time> {
   step = @step else return @candidates_or_defaults()
   choice.in_steps(@range(), step, @candidates_or_defaults())
 }
 
-// A user who lists no candidates is never told to leave an allowed setting for no gain. A step can
-// move that setting out of the candidates, so it's put back if none of them costs less.
-pub fn Options.may_keep_current(self) -> Bool {
-  @candidates.is_empty() and @range().allows(@current)
+// A user who lists no candidates is never told to leave an allowed setting for no gain, even if a
+// step moves that setting out of the candidates.
+pub fn Options.menu(self) -> Menu {
+  Menu {
+    range: @range(),
+    candidates: @candidates_to_price(),
+    current: @current,
+    may_add_current: @candidates.is_empty(),
+  }
 }
 
 // The current setting is tried on the recorded gaps even if it isn't a candidate.

@@ -1,7 +1,7 @@
-import ./choice { choose, default_candidates }
+import ./choice { Menu, choose }
 import ./energy { Device }
 import ./fleet
-import ./samples { member_of, mixture_of, sensor }
+import ./samples { default_menu, member_of, mixture_of, sensor }
 
 // The cells of each row of the table that has this title, without its heading.
 fn rows_under(title: Str, report: Str) -> List<List<Text>> {
@@ -24,7 +24,8 @@ test "all six components are listed, each with its own rate" {
   mixture =
     mixture_of([(0.3, 4e3), (0.05, 8e7), (0.25, 20.0), (0.2, 5e5), (0.08, 500.0), (0.12, 2.5e6)])
   range = Range { shortest: 1ms, longest: 2ms }
-  report = whole(one_gap(), mixture, choose(sensor, mixture, range, [1ms], 2ms), range, none)
+  choice = choose(sensor, mixture, Menu { range, candidates: [1ms], current: 2ms })
+  report = whole(one_gap(), mixture, choice, range, none)
   expect rows_under("Fitted components", report).map(row => row.join(" ")) == [
     "0.2500 20.00us 50000",
     "0.08000 500.0us 2000",
@@ -50,7 +51,7 @@ test "the report prints the choice that was made, and every cost on the curve" (
   }
 
   mixture = mixture_of([(0.9, 4500.0), (0.1, 250_000.0)])
-  choice = choose(device, mixture, range, default_candidates(range, current), current)
+  choice = choose(device, mixture, default_menu(range, current))
   report = whole(one_gap(), mixture, choice, range, none)
 
   rows = rows_under("Expected cost per gap, in uJ", report)
@@ -82,7 +83,7 @@ const wide = Range { shortest: 0s, longest: 1s }
 
 fn advice_for(members: [Member]) -> FleetAdvice {
   models = members.map(member => member.model())
-  fleet.advise(sensor, models, wide, [1ms, 10ms, 100ms], 5ms, may_keep_current: false)
+  fleet.advise(sensor, models, Menu { range: wide, candidates: [1ms, 10ms, 100ms], current: 5ms })
 }
 
 test "a fleet's tables have each cost on the curve, and a row for each recording" {

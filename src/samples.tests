@@ -1,6 +1,7 @@
 // Known devices, mixtures and recordings, for the other tests.
 import random
 import ./buckets { Bucket, Gap, Histogram }
+import ./choice { Menu, Range, default_candidates }
 import ./energy { Device, Time }
 import ./fleet { Devices, Member }
 import ./mixture { Mixture, Parameters }
@@ -14,6 +15,10 @@ pub const sensor = Device {
   transition_energy: 400.0,
   wake_latency: 2ms,
   latency_price: 50.0,
+}
+
+pub fn default_menu(range: Range, current: Time) -> Menu {
+  Menu { range, candidates: default_candidates(range, current), current, may_add_current: true }
 }
 
 // Each pair is a weight and a mean in microseconds.
