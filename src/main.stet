@@ -3,24 +3,17 @@ import cli
 import io
 import system
 import time
-import ./choice { Choice, Refusal }
-import ./energy { Cost, Time }
-import ./fitting
-import ./fleet { FleetAdvice, Member, Model }
+import ./advice { Advice, advise, advise_fleet }
+import ./energy { Time }
+import ./fleet { Member }
 import ./hindsight { Objection }
-import ./mixture { Mixture }
 import ./options { Options }
-import ./options_spec {
-  allows, device_of, is_candidate, is_free_to_stay, is_keepable, is_none_allowed, is_reachable,
-  is_rival, is_tallied_for,
-}
+import ./options_spec { allows, device_of, is_reachable, is_rival, is_tallied_for }
 import ./reading { read_fleet, read_recording }
 import ./recording { Recording }
 import ./report
 import ./tariff { spent }
 import ./units
-
-data Advice { mixture: Mixture, choice: Choice }
 
 table Outcome   | exit_code: u8 {
   complete      | 0
@@ -57,82 +50,6 @@ fn warn_of_left_out_candidates(options: Options) {
       )
     }
   }
-}
-
-spec fn cost_of(options: Options, mixture: Mixture, timeout: Time) -> Cost {
-  device_of(options).expected_cost(mixture, timeout)
-}
-
-fn advise(options: Options, recording: Recording) -> Advice {
-  claim fails Refusal.none_allowed == is_none_allowed(options)
-
-  claim if fails Refusal.overflow {
-    mixture = fitting.fit(recording.histogram.occupied())
-    not cost_of(options, mixture, options.current).total.is_finite() or any timeout: Time {
-      is_candidate(options, timeout)
-        and allows(options, timeout)
-        and not cost_of(options, mixture, timeout).total.is_finite()
-    }
-  }
-
-  // Both timeouts are priced for the user's device, under the mixture that fits their recording.
-  claim if succeeds {
-    identical(result.mixture, fitting.fit(recording.histogram.occupied()))
-      and identical(
-        result.choice.best,
-        cost_of(options, result.mixture, result.choice.best.timeout),
-      )
-      and identical(result.choice.current, cost_of(options, result.mixture, options.current))
-  }
-
-  // The choice is allowed. It's a candidate, or else a current setting that none of them beats.
-  claim if succeeds { allows(options, result.choice.best.timeout) }
-  claim if succeeds and not is_candidate(options, result.choice.best.timeout) {
-    is_keepable(options, result.choice.best.timeout) and every timeout: Time {
-      if is_candidate(options, timeout) and allows(options, timeout) {
-        result.choice.best.total <= cost_of(options, result.mixture, timeout).total
-      }
-    }
-  }
-
-  // The user is never told to change to a timeout that they can't send.
-  claim if succeeds { is_reachable(options, result.choice.best.timeout) }
-
-  // No allowed candidate is cheaper. A change is to the longest of those that tie.
-  claim if succeeds {
-    every timeout: Time {
-      if is_candidate(options, timeout) and allows(options, timeout) {
-        total = cost_of(options, result.mixture, timeout).total
-        result.choice.best.total < total
-          or (result.choice.best.total == total
-            and (result.choice.best.timeout == options.current
-              or timeout <= result.choice.best.timeout))
-      }
-    }
-  }
-
-  // The curve has the cost of the choice and of each allowed candidate, and of nothing else.
-  claim if succeeds {
-    every timeout: Time {
-      (timeout == result.choice.best.timeout
-          or (is_candidate(options, timeout) and allows(options, timeout)))
-        == any cost in result.choice.curve { cost.timeout == timeout }
-    }
-  }
-
-  claim if succeeds {
-    every cost in result.choice.curve {
-      identical(cost, cost_of(options, result.mixture, cost.timeout))
-    }
-  }
-
-  // The user is never told to change for no gain, unless their own list or range forces it.
-  claim if succeeds and is_free_to_stay(options) and result.choice.best.timeout != options.current {
-    result.choice.best.total < result.choice.current.total
-  }
-
-  mixture = fitting.fit(recording.histogram.occupied())
-  Advice { mixture, choice: choice.choose(options.device(), mixture, options.menu()) }
 }
 
 spec fn recorded_cost(options: Options, recording: Recording, timeout: Time) -> Int {
@@ -176,97 +93,6 @@ fn cross_check(options: Options, recording: Recording, chosen: Time) -> Objectio
   }
 
   hindsight.objection(options.device(), recording.tally, options.range(), chosen, options.current)
-}
-
-spec fn fleet_cost_of(options: Options, models: [Model], timeout: Time) -> Cost {
-  fleet.expected_cost(device_of(options), models, timeout)
-}
-
-fn advise_fleet(options: Options, members: [Member]) -> FleetAdvice {
-  claim fails Refusal.none_allowed == is_none_allowed(options)
-
-  // Each recording is fitted as if it were the only one, and keeps its own devices.
-  claim if succeeds {
-    result.models.size == members.size and every index, member in members {
-      result.models[index].devices == member.devices
-        and identical(
-          result.models[index].mixture,
-          fitting.fit(member.recording.histogram.occupied()),
-        )
-    }
-  }
-
-  claim if succeeds {
-    identical(result.choice.best, fleet_cost_of(options, result.models, result.choice.best.timeout))
-      and identical(result.choice.current, fleet_cost_of(options, result.models, options.current))
-  }
-
-  // The choice is allowed. It's a candidate, or else a current setting that none of them beats.
-  claim if succeeds { allows(options, result.choice.best.timeout) }
-  claim if succeeds and not is_candidate(options, result.choice.best.timeout) {
-    is_keepable(options, result.choice.best.timeout) and every timeout: Time {
-      if is_candidate(options, timeout) and allows(options, timeout) {
-        result.choice.best.total <= fleet_cost_of(options, result.models, timeout).total
-      }
-    }
-  }
-
-  // The user is never told to change to a timeout that they can't send.
-  claim if succeeds { is_reachable(options, result.choice.best.timeout) }
-
-  // No allowed candidate is cheaper. A change is to the longest of those that tie.
-  claim if succeeds {
-    every timeout: Time {
-      if is_candidate(options, timeout) and allows(options, timeout) {
-        total = fleet_cost_of(options, result.models, timeout).total
-        result.choice.best.total < total
-          or (result.choice.best.total == total
-            and (result.choice.best.timeout == options.current
-              or timeout <= result.choice.best.timeout))
-      }
-    }
-  }
-
-  // The curve has the cost of the choice and of each allowed candidate, and of nothing else.
-  claim if succeeds {
-    every timeout: Time {
-      (timeout == result.choice.best.timeout
-          or (is_candidate(options, timeout) and allows(options, timeout)))
-        == any cost in result.choice.curve { cost.timeout == timeout }
-    }
-  }
-
-  claim if succeeds {
-    every cost in result.choice.curve {
-      identical(cost, fleet_cost_of(options, result.models, cost.timeout))
-    }
-  }
-
-  // The user is never told to change for no gain, unless their own list or range forces it.
-  claim if succeeds and is_free_to_stay(options) and result.choice.best.timeout != options.current {
-    result.choice.best.total < result.choice.current.total
-  }
-
-  // A recording's own timeout is an allowed candidate, even if the fleet keeps its setting.
-  claim if succeeds {
-    every stake in result.stakes {
-      is_candidate(options, stake.own.timeout) and allows(options, stake.own.timeout)
-    }
-  }
-
-  // If the current setting is one too, a recording's own timeout is another only for a gain.
-  claim if succeeds
-      and is_candidate(options, options.current)
-      and allows(options, options.current) {
-    result.stakes.size == result.models.size and every index, model in result.models {
-      own = result.stakes[index].own.timeout
-      own == options.current
-        or cost_of(options, model.mixture, own).total
-          < cost_of(options, model.mixture, options.current).total
-    }
-  }
-
-  fleet.advise(options.device(), members.map(member => member.model()), options.menu())
 }
 
 spec fn fleet_recorded_cost(options: Options, members: [Member], timeout: Time) -> Int {

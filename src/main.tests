@@ -2,7 +2,7 @@
 // the same steps as it does.
 import server/scenarios
 import ./buckets { Gap }
-import ./choice { TimeStep }
+import ./choice { Refusal, TimeStep }
 import ./fleet { Devices }
 import ./samples { member_of }
 
