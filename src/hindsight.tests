@@ -16,7 +16,7 @@ test "a saving of just 2% is no objection, and any more is" (thousandths: u16, s
   range = Range { shortest: 0s, longest: chosen }
   for rival in [at_limit + 1us, at_limit, at_limit - 1us] {
     found = objection(device, tally_of([chosen, rival], [1 << 40]), range, chosen, chosen)
-    expect found?.rival.timeout == if rival < at_limit { some(rival) } else { none }
+    expect found?.timeout == if rival < at_limit { some(rival) } else { none }
   }
 }
 
@@ -24,7 +24,7 @@ test "a saving of just 2% is no objection, and any more is" (thousandths: u16, s
 test "rounding doesn't break a tie between rivals" {
   device = Device { ..idler(0.8), transition_energy: 0.1, wake_latency: 1ms, latency_price: 0.7 }
   found = objection(device, tally_of([0s, 1ms, 2ms, 3ms], [1000]), wide, 1ms, 1ms)
-  expect found?.rival.timeout == 3ms
+  expect found?.timeout == 3ms
 }
 
 test "if every timeout is free, there's no objection" {
@@ -44,8 +44,8 @@ test "an overflow is refused for a rival or the current setting, and for no othe
 test "a fleet's recorded cost is the mean of the costs per second, by devices" {
   members = [member_of(3, [50ms, 200ms], [150_000]), member_of(1, [50ms, 200ms], [2_000_000])]
   found = fleet_objection(sensor, members, wide, 200ms, 200ms) else panic("50 ms is far cheaper")
-  expect found.rival.timeout == 50ms and found.rival.mean == 5625.0
-  expect found.chosen.mean == 8312.5 and found.current.mean == 8312.5
+  expect found.timeout == 50ms and found.mean == 5625.0
+  expect found.chosen_mean == 8312.5 and found.current_mean == 8312.5
 }
 
 // The recordings differ in length, so the costs per second don't come out even.
@@ -67,7 +67,7 @@ test "a fleet's saving of just 2% is no objection, and any more is" (
     }
 
     found = fleet_objection(device, members, range, chosen, chosen)
-    expect found?.rival.timeout == if rival < at_limit { some(rival) } else { none }
+    expect found?.timeout == if rival < at_limit { some(rival) } else { none }
   }
 }
 
@@ -82,7 +82,7 @@ test "a tie for the fleet goes to the longest rival, and one device in a billion
     member_of(quiet_devices, timeouts, [2000]),
   ]
 
-  expect fleet_objection(device, members, wide, 400us, 400us)?.rival.timeout == best
+  expect fleet_objection(device, members, wide, 400us, 400us)?.timeout == best
 }
 
 test "a fleet's overflow is refused for a rival or the current setting, and for no other timeout" {

@@ -10,6 +10,7 @@ import ./hindsight { Objection }
 import ./options { Options }
 import ./options_spec { allows, device_of, is_reachable, is_rival, is_tallied_for }
 import ./reading { read_fleet, read_recording }
+import ./recorded_cost
 import ./recording { Recording }
 import ./report
 import ./tariff { spent }
@@ -52,7 +53,7 @@ fn warn_of_left_out_candidates(options: Options) {
   }
 }
 
-spec fn recorded_cost(options: Options, recording: Recording, timeout: Time) -> Int {
+spec fn spent_by_one(options: Options, recording: Recording, timeout: Time) -> Int {
   spent(device_of(options), recording.histogram.gaps, timeout)
 }
 
@@ -62,7 +63,7 @@ fn cross_check(options: Options, recording: Recording, chosen: Time) -> Objectio
   claim if fails {
     any timeout: Time {
       (is_rival(options, timeout) or timeout == options.current)
-        and hindsight.overflows(device_of(options), recording.tally, timeout)
+        and recorded_cost.overflows(device_of(options), recording.tally, timeout)
     }
   }
 
@@ -70,33 +71,33 @@ fn cross_check(options: Options, recording: Recording, chosen: Time) -> Objectio
   claim if succeeds {
     (result is not none) == any timeout: Time {
       is_rival(options, timeout)
-        and 100 * recorded_cost(options, recording, timeout)
-          < 98 * recorded_cost(options, recording, chosen)
+        and 100 * spent_by_one(options, recording, timeout)
+          < 98 * spent_by_one(options, recording, chosen)
     }
   }
 
   // It names a rival, and no other is cheaper, or longer and just as cheap.
   claim if succeeds and result is some(objection) {
-    least = recorded_cost(options, recording, objection.rival.timeout)
-    is_rival(options, objection.rival.timeout) and every timeout: Time {
+    least = spent_by_one(options, recording, objection.timeout)
+    is_rival(options, objection.timeout) and every timeout: Time {
       if is_rival(options, timeout) {
-        total = recorded_cost(options, recording, timeout)
-        least < total or (least == total and timeout <= objection.rival.timeout)
+        total = spent_by_one(options, recording, timeout)
+        least < total or (least == total and timeout <= objection.timeout)
       }
     }
   }
 
   // The user is never pointed to a timeout that their device can't use.
   claim if succeeds and result is some(objection) {
-    options.min_timeout <= objection.rival.timeout <= options.max_timeout
-      and is_reachable(options, objection.rival.timeout)
+    options.min_timeout <= objection.timeout <= options.max_timeout
+      and is_reachable(options, objection.timeout)
   }
 
   hindsight.objection(options.device(), recording.tally, options.range(), chosen, options.current)
 }
 
-spec fn fleet_recorded_cost(options: Options, members: [Member], timeout: Time) -> Int {
-  hindsight.fleet_spent(device_of(options), members, timeout)
+spec fn spent_by_fleet(options: Options, members: [Member], timeout: Time) -> Int {
+  recorded_cost.fleet_spent(device_of(options), members, timeout)
 }
 
 fn cross_check_fleet(options: Options, members: [Member], chosen: Time) -> Objection? {
@@ -105,7 +106,7 @@ fn cross_check_fleet(options: Options, members: [Member], chosen: Time) -> Objec
   claim if fails {
     any timeout: Time {
       (is_rival(options, timeout) or timeout == options.current)
-        and hindsight.fleet_overflows(device_of(options), members, timeout)
+        and recorded_cost.fleet_overflows(device_of(options), members, timeout)
     }
   }
 
@@ -113,23 +114,23 @@ fn cross_check_fleet(options: Options, members: [Member], chosen: Time) -> Objec
   claim if succeeds {
     (result is not none) == any timeout: Time {
       is_rival(options, timeout)
-        and 100 * fleet_recorded_cost(options, members, timeout)
-          < 98 * fleet_recorded_cost(options, members, chosen)
+        and 100 * spent_by_fleet(options, members, timeout)
+          < 98 * spent_by_fleet(options, members, chosen)
     }
   }
 
   // It names a rival, and no other is cheaper, or longer and just as cheap.
   claim if succeeds and result is some(objection) {
-    least = fleet_recorded_cost(options, members, objection.rival.timeout)
-    is_rival(options, objection.rival.timeout) and every timeout: Time {
+    least = spent_by_fleet(options, members, objection.timeout)
+    is_rival(options, objection.timeout) and every timeout: Time {
       if is_rival(options, timeout) {
-        total = fleet_recorded_cost(options, members, timeout)
-        least < total or (least == total and timeout <= objection.rival.timeout)
+        total = spent_by_fleet(options, members, timeout)
+        least < total or (least == total and timeout <= objection.timeout)
       }
     }
   }
 
-  claim if succeeds and result is some(objection) { is_reachable(options, objection.rival.timeout) }
+  claim if succeeds and result is some(objection) { is_reachable(options, objection.timeout) }
 
   hindsight.fleet_objection(options.device(), members, options.range(), chosen, options.current)
 }

@@ -149,11 +149,11 @@ fn comparison(choice: Choice, range: Range, basis: Basis) -> Text {
 }
 
 fn warning(objection: Objection, basis: Basis) -> Text {
-  rival = units.exact_time(objection.rival.timeout)
+  rival = units.exact_time(objection.timeout)
   saving = units.percent(objection.saving)
-  cost = units.number(objection.rival.mean)
-  chosen = units.number(objection.chosen.mean)
-  current = units.number(objection.current.mean)
+  cost = units.number(objection.mean)
+  chosen = units.number(objection.chosen_mean)
+  current = units.number(objection.current_mean)
   """
     Warning: on the recorded gaps themselves, {rival} costs {saving} less than the chosen timeout.
     There {rival} costs {cost} {basis.unit}, the chosen {chosen}, and the current {current}.
