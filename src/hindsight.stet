@@ -95,27 +95,13 @@ pub fn objection(
     }
   }
 
-  // There's an objection exactly when a rival would have saved more than 2%.
   claim if succeeds {
-    (result is not none) == any timeout in tally.timeouts {
-      range.allows(timeout)
-        and 100 * spent(device, tally.gaps, timeout) < 98 * spent(device, tally.gaps, chosen)
-    }
-  }
-
-  // It names a rival, and no other is cheaper, or longer and just as cheap.
-  claim if succeeds and result is some(found) {
-    tally.timeouts.has(found.timeout) and range.allows(found.timeout)
-  }
-
-  claim if succeeds and result is some(found) {
-    least = spent(device, tally.gaps, found.timeout)
-    every timeout in tally.timeouts {
-      if range.allows(timeout) {
-        total = spent(device, tally.gaps, timeout)
-        least < total or (least == total and timeout <= found.timeout)
-      }
-    }
+    is_right_verdict(
+      result,
+      chosen,
+      timeout => tally.timeouts.has(timeout) and range.allows(timeout),
+      timeout => spent(device, tally.gaps, timeout),
+    )
   }
 
   tariff = Tariff.of(device) else fail Refusal.overflow
@@ -141,26 +127,35 @@ pub fn fleet_objection(
   }
 
   claim if succeeds {
-    (result is not none) == any timeout in tallied(members) {
-      range.allows(timeout)
-        and 100 * fleet_spent(device, members, timeout) < 98 * fleet_spent(device, members, chosen)
-    }
-  }
-
-  claim if succeeds and result is some(found) {
-    tallied(members).has(found.timeout) and range.allows(found.timeout)
-  }
-
-  claim if succeeds and result is some(found) {
-    least = fleet_spent(device, members, found.timeout)
-    every timeout in tallied(members) {
-      if range.allows(timeout) {
-        total = fleet_spent(device, members, timeout)
-        least < total or (least == total and timeout <= found.timeout)
-      }
-    }
+    is_right_verdict(
+      result,
+      chosen,
+      timeout => tallied(members).has(timeout) and range.allows(timeout),
+      timeout => fleet_spent(device, members, timeout),
+    )
   }
 
   tariff = Tariff.of(device) else fail Refusal.overflow
   judge(recorded_cost.for_fleet(tariff, members, tallied(members)), range, chosen, current)
+}
+
+// The check names a rival exactly when one would have saved more than 2%. No other rival is then
+// cheaper, or longer and just as cheap.
+pub spec fn is_right_verdict(
+  found: Objection?,
+  chosen: Time,
+  is_rival: fn(Time) -> Bool,
+  cost: fn(Time) -> Int,
+) -> Bool {
+  (found is not none) == (any timeout: Time {
+    is_rival(timeout) and 100 * cost(timeout) < 98 * cost(chosen)
+  })
+    and if found is some(named) {
+      least = cost(named.timeout)
+      is_rival(named.timeout) and every timeout: Time {
+        if is_rival(timeout) {
+          least < cost(timeout) or (least == cost(timeout) and timeout <= named.timeout)
+        }
+      }
+    }
 }

@@ -4,16 +4,11 @@ import io
 import system
 import time
 import ./advice { Advice, advise, advise_fleet }
-import ./energy { Time }
-import ./fleet { Member }
-import ./hindsight { Objection }
 import ./options { Options }
-import ./options_spec { allows, device_of, is_reachable, is_rival, is_tallied_for }
+import ./options_spec { allows }
 import ./reading { read_fleet, read_recording }
-import ./recorded_cost
-import ./recording { Recording }
 import ./report
-import ./tariff { spent }
+import ./rival_check { cross_check, cross_check_fleet }
 import ./units
 
 table Outcome   | exit_code: u8 {
@@ -51,88 +46,6 @@ fn warn_of_left_out_candidates(options: Options) {
       )
     }
   }
-}
-
-spec fn spent_by_one(options: Options, recording: Recording, timeout: Time) -> Int {
-  spent(device_of(options), recording.histogram.gaps, timeout)
-}
-
-fn cross_check(options: Options, recording: Recording, chosen: Time) -> Objection? {
-  proved require is_tallied_for(options, recording)
-
-  claim if fails {
-    any timeout: Time {
-      (is_rival(options, timeout) or timeout == options.current)
-        and recorded_cost.overflows(device_of(options), recording.tally, timeout)
-    }
-  }
-
-  // There's an objection exactly when a rival would have saved more than 2% on the user's gaps.
-  claim if succeeds {
-    (result is not none) == any timeout: Time {
-      is_rival(options, timeout)
-        and 100 * spent_by_one(options, recording, timeout)
-          < 98 * spent_by_one(options, recording, chosen)
-    }
-  }
-
-  // It names a rival, and no other is cheaper, or longer and just as cheap.
-  claim if succeeds and result is some(objection) {
-    least = spent_by_one(options, recording, objection.timeout)
-    is_rival(options, objection.timeout) and every timeout: Time {
-      if is_rival(options, timeout) {
-        total = spent_by_one(options, recording, timeout)
-        least < total or (least == total and timeout <= objection.timeout)
-      }
-    }
-  }
-
-  // The user is never pointed to a timeout that their device can't use.
-  claim if succeeds and result is some(objection) {
-    options.min_timeout <= objection.timeout <= options.max_timeout
-      and is_reachable(options, objection.timeout)
-  }
-
-  hindsight.objection(options.device(), recording.tally, options.range(), chosen, options.current)
-}
-
-spec fn spent_by_fleet(options: Options, members: [Member], timeout: Time) -> Int {
-  recorded_cost.fleet_spent(device_of(options), members, timeout)
-}
-
-fn cross_check_fleet(options: Options, members: [Member], chosen: Time) -> Objection? {
-  proved require not members.is_empty() and is_tallied_for(options, members[0].recording)
-
-  claim if fails {
-    any timeout: Time {
-      (is_rival(options, timeout) or timeout == options.current)
-        and recorded_cost.fleet_overflows(device_of(options), members, timeout)
-    }
-  }
-
-  // There's an objection exactly when a rival would have saved the fleet more than 2%.
-  claim if succeeds {
-    (result is not none) == any timeout: Time {
-      is_rival(options, timeout)
-        and 100 * spent_by_fleet(options, members, timeout)
-          < 98 * spent_by_fleet(options, members, chosen)
-    }
-  }
-
-  // It names a rival, and no other is cheaper, or longer and just as cheap.
-  claim if succeeds and result is some(objection) {
-    least = spent_by_fleet(options, members, objection.timeout)
-    is_rival(options, objection.timeout) and every timeout: Time {
-      if is_rival(options, timeout) {
-        total = spent_by_fleet(options, members, timeout)
-        least < total or (least == total and timeout <= objection.timeout)
-      }
-    }
-  }
-
-  claim if succeeds and result is some(objection) { is_reachable(options, objection.timeout) }
-
-  hindsight.fleet_objection(options.device(), members, options.range(), chosen, options.current)
 }
 
 fn deliver(text: Str, has_skipped_lines: Bool) -> u8 {

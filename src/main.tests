@@ -3,7 +3,9 @@
 import server/scenarios
 import ./buckets { Gap }
 import ./choice { Refusal, TimeStep }
+import ./energy { Time }
 import ./fleet { Devices }
+import ./recording { Recording }
 import ./samples { member_of }
 
 // Runs a scene on a simulated machine that has the command, and a small recording named gaps.
