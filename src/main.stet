@@ -8,7 +8,7 @@ import ./options { Options }
 import ./options_spec { allows }
 import ./reading { read_fleet, read_recording }
 import ./report
-import ./rival_check { cross_check, cross_check_fleet }
+import ./rival_check { check_rivals, check_fleet_rivals }
 import ./units
 
 table Outcome   | exit_code: u8 {
@@ -67,7 +67,7 @@ fn run_for_one(options: Options) -> u8 {
     identical(given, options) and last read_recording returned read and identical(read, recording)
   }
 
-  claim before report.whole(recording, mixture, chosen, range, _) {
+  claim before report.for_one(recording, mixture, chosen, range, _) {
     any advise(_, advised) returned advice {
       identical(advised, recording)
         and identical(advice, Advice { mixture, choice: chosen })
@@ -75,18 +75,18 @@ fn run_for_one(options: Options) -> u8 {
     }
   }
 
-  claim before cross_check(given, recording, chosen) {
+  claim before check_rivals(given, recording, chosen) {
     identical(given, options) and any advise(_, advised) returned advice {
       identical(advised, recording) and chosen == advice.choice.best.timeout
     }
   }
 
-  claim before report.whole(_, _, _, _, objection) {
-    last cross_check returned found and identical(found, objection)
+  claim before report.for_one(_, _, _, _, rival) {
+    last check_rivals returned found and identical(found, rival)
   }
 
   claim before io.write_stdout(printed) {
-    any report.whole(_, _, _, _, _) returned text { printed == text.bytes }
+    any report.for_one(_, _, _, _, _) returned text { printed == text.bytes }
   }
 
   claim never uses Stdout except [io.write_stdout]
@@ -97,8 +97,8 @@ fn run_for_one(options: Options) -> u8 {
     recording.histogram.total == 0 or advise called
   }
 
-  claim after advise(_, _) returned _ { cross_check called }
-  claim after cross_check(_, _, _) returned _ { io.write_stdout called }
+  claim after advise(_, _) returned _ { check_rivals called }
+  claim after check_rivals(_, _, _) returned _ { io.write_stdout called }
 
   // Exit codes 0 and 1 mean that the report was written, and 0 that no line was skipped.
   claim every read_recording(_, _, _) returned recording {
@@ -115,11 +115,11 @@ fn run_for_one(options: Options) -> u8 {
 
   warn_of_left_out_candidates(options)
   advice = advise(options, recording) catch e { return stop(:no_report, "{e.message}") }
-  objection = cross_check(options, recording, advice.choice.best.timeout) catch e {
+  rival = check_rivals(options, recording, advice.choice.best.timeout) catch e {
     return stop(:no_report, "{e.message}")
   }
 
-  text = report.whole(recording, advice.mixture, advice.choice, options.range(), objection)
+  text = report.for_one(recording, advice.mixture, advice.choice, options.range(), rival)
   deliver(text, recording.skipped > 0)
 }
 
@@ -132,20 +132,20 @@ fn run_for_fleet(options: Options) -> u8 {
     identical(given, options) and last read_fleet returned read and identical(read, members)
   }
 
-  claim before cross_check_fleet(given, members, chosen) {
+  claim before check_fleet_rivals(given, members, chosen) {
     identical(given, options) and any advise_fleet(_, advised) returned advice {
       identical(advised, members) and chosen == advice.choice.best.timeout
     }
   }
 
-  claim before report.for_fleet(members, advice, range, objection) {
+  claim before report.for_fleet(members, advice, range, rival) {
     range == options.range()
       and last read_fleet returned read
       and identical(read, members)
       and last advise_fleet returned given
       and identical(given, advice)
-      and last cross_check_fleet returned found
-      and identical(found, objection)
+      and last check_fleet_rivals returned found
+      and identical(found, rival)
   }
 
   claim before io.write_stdout(printed) {
@@ -157,8 +157,8 @@ fn run_for_fleet(options: Options) -> u8 {
   // No step is left out, unless one before it failed.
   claim read_fleet called
   claim after read_fleet(_) returned _ { advise_fleet called }
-  claim after advise_fleet(_, _) returned _ { cross_check_fleet called }
-  claim after cross_check_fleet(_, _, _) returned _ { io.write_stdout called }
+  claim after advise_fleet(_, _) returned _ { check_fleet_rivals called }
+  claim after check_fleet_rivals(_, _, _) returned _ { io.write_stdout called }
 
   // Exit codes 0 and 1 mean that the report was written, and 1 that some line was skipped.
   claim every read_fleet(_) returned members {
@@ -172,11 +172,11 @@ fn run_for_fleet(options: Options) -> u8 {
   members = read_fleet(options) catch e { return stop(:no_report, e.message) }
   warn_of_left_out_candidates(options)
   advice = advise_fleet(options, members) catch e { return stop(:no_report, "{e.message}") }
-  objection = cross_check_fleet(options, members, advice.choice.best.timeout) catch e {
+  rival = check_fleet_rivals(options, members, advice.choice.best.timeout) catch e {
     return stop(:no_report, "{e.message}")
   }
 
-  text = report.for_fleet(members, advice, options.range(), objection)
+  text = report.for_fleet(members, advice, options.range(), rival)
   deliver(text, members.any(member => member.recording.skipped > 0))
 }
 

@@ -73,8 +73,8 @@ test "any device and recording get a report, unless the costs overflow or no mul
   expect_report_or_refusal(options, 1e290, () => {
     advice = advise(options, recording)
     chosen = advice.choice.best.timeout
-    objection = cross_check(options, recording, chosen)
-    (chosen, report.whole(recording, advice.mixture, advice.choice, options.range(), objection))
+    rival = check_rivals(options, recording, chosen)
+    (chosen, report.for_one(recording, advice.mixture, advice.choice, options.range(), rival))
   })
 }
 
@@ -95,7 +95,7 @@ test "any device and fleet get a report, unless the costs overflow or no multipl
   expect_report_or_refusal(options, 1e280, () => {
     advice = advise_fleet(options, members)
     chosen = advice.choice.best.timeout
-    objection = cross_check_fleet(options, members, chosen)
-    (chosen, report.for_fleet(members, advice, options.range(), objection))
+    rival = check_fleet_rivals(options, members, chosen)
+    (chosen, report.for_fleet(members, advice, options.range(), rival))
   })
 }

@@ -7,7 +7,7 @@ import ./doubt
 import ./energy { Cost }
 import ./fitting
 import ./fleet { FleetAdvice, Member, Stake }
-import ./hindsight { Objection }
+import ./rivals { CheaperRival }
 import ./mixture { Mixture }
 import ./recording { Recording }
 import ./units
@@ -148,21 +148,21 @@ fn comparison(choice: Choice, range: Range, basis: Basis) -> Text {
   "{text}{verdict(choice, basis)}\n"
 }
 
-fn warning(objection: Objection, basis: Basis) -> Text {
-  rival = units.exact_time(objection.timeout)
-  saving = units.percent(objection.saving)
-  cost = units.number(objection.mean)
-  chosen = units.number(objection.chosen_mean)
-  current = units.number(objection.current_mean)
+fn rival_warning(rival: CheaperRival, basis: Basis) -> Text {
+  timeout = units.exact_time(rival.timeout)
+  saving = units.percent(rival.saving)
+  cost = units.number(rival.mean)
+  chosen = units.number(rival.chosen_mean)
+  current = units.number(rival.current_mean)
   """
-    Warning: on the recorded gaps themselves, {rival} costs {saving} less than the chosen timeout.
-    There {rival} costs {cost} {basis.unit}, the chosen {chosen}, and the current {current}.
+    Warning: on the recorded gaps themselves, {timeout} costs {saving} less than the chosen timeout.
+    There {timeout} costs {cost} {basis.unit}, the chosen {chosen}, and the current {current}.
 
     """
 }
 
-fn closing(choice: Choice, range: Range, objection: Objection?, basis: Basis) -> Text {
-  comparison(choice, range, basis) + (objection.map(found => warning(found, basis)) else "")
+fn closing(choice: Choice, range: Range, rival: CheaperRival?, basis: Basis) -> Text {
+  comparison(choice, range, basis) + (rival.map(found => rival_warning(found, basis)) else "")
 }
 
 spec fn is_doubtful(gaps: [Gap], choice: Choice) -> Bool {
@@ -193,17 +193,17 @@ fn doubts(recording: Recording, choice: Choice, label: Str) -> Text {
 
 fn shown_name(member: Member) -> Text { printf.replace_control_chars(member.name) }
 
-pub fn whole(
+pub fn for_one(
   recording: Recording,
   mixture: Mixture,
   choice: Choice,
   range: Range,
-  objection: Objection?,
+  rival: CheaperRival?,
 ) -> Text {
   [
     recording_and_fit(recording, mixture),
     curve(choice, :per_gap),
-    closing(choice, range, objection, :per_gap) + doubts(recording, choice, ""),
+    closing(choice, range, rival, :per_gap) + doubts(recording, choice, ""),
   ].join("\n")
 }
 
@@ -211,7 +211,7 @@ pub fn for_fleet(
   members: [Member],
   advice: FleetAdvice,
   range: Range,
-  objection: Objection?,
+  rival: CheaperRival?,
 ) -> Text {
   require advice.models.size == members.size, advice.stakes.size == members.size
 
@@ -223,7 +223,7 @@ pub fn for_fleet(
 
   sections.push(curve(advice.choice, :per_second))
   sections.push(stakes(members, advice.stakes))
-  sections.push(closing(advice.choice, range, objection, :per_second))
+  sections.push(closing(advice.choice, range, rival, :per_second))
   warnings =
     members.map(member => doubts(member.recording, advice.choice, "{shown_name(member)}: "))
   sections.join("\n") + warnings.join("")

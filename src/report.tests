@@ -25,7 +25,7 @@ test "all six components are listed, each with its own rate" {
     mixture_of([(0.3, 4e3), (0.05, 8e7), (0.25, 20.0), (0.2, 5e5), (0.08, 500.0), (0.12, 2.5e6)])
   range = Range { shortest: 1ms, longest: 2ms }
   choice = choose(sensor, mixture, Menu { range, candidates: [1ms], current: 2ms })
-  report = whole(one_gap(), mixture, choice, range, none)
+  report = for_one(one_gap(), mixture, choice, range, none)
   expect rows_under("Fitted components", report).map(row => row.join(" ")) == [
     "0.2500 20.00us 50000",
     "0.08000 500.0us 2000",
@@ -52,7 +52,7 @@ test "the report prints the choice that was made, and every cost on the curve" (
 
   mixture = mixture_of([(0.9, 4500.0), (0.1, 250_000.0)])
   choice = choose(device, mixture, default_menu(range, current))
-  report = whole(one_gap(), mixture, choice, range, none)
+  report = for_one(one_gap(), mixture, choice, range, none)
 
   rows = rows_under("Expected cost per gap, in uJ", report)
   expect rows.size == choice.curve.size

@@ -1,6 +1,6 @@
-// Adds up how a device would have spent the recorded gaps, under each of some timeouts. A bucket
-// can straddle a timeout, so this goes by each gap's own length. Its size depends only on the
-// timeouts.
+// Adds up how a device would have spent the recorded gaps, under each of some timeouts. It also
+// keeps the longest gap, for the warnings about a recording. A bucket can straddle a timeout, so
+// this goes by each gap's own length. Its size depends only on the timeouts.
 import ./buckets { Gap }
 import ./energy { Time }
 

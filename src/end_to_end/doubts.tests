@@ -226,7 +226,7 @@ test "a report ends with just the doubts that going through each recording's gap
 
     chosen = chosen_among(choice.default_candidates(range, current), run)
     expected = fleet_doubts_by_hand(recordings.map(recording => recording.gaps()), chosen, current)
-    has_objection = run.stdout.contains("\nWarning: on the recorded gaps themselves")
-    expect final_warnings(run)[(if has_objection { 2 } else { 0 })..] == expected
+    names_rival = run.stdout.contains("\nWarning: on the recorded gaps themselves")
+    expect final_warnings(run)[(if names_rival { 2 } else { 0 })..] == expected
   })
 }

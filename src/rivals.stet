@@ -1,5 +1,6 @@
-// Checks the choice against the recording itself. The fitted model smooths away a timer that causes
-// a small share of the gaps, so its cheapest timeout may not have been the cheapest on those gaps.
+// Looks for a rival that would have cost less than the choice on the recorded gaps. The fitted
+// model smooths away a timer that causes a small share of the gaps, so its cheapest timeout may not
+// have been the cheapest on those gaps.
 import ./choice { Range, Refusal }
 import ./energy { Device, Time }
 import ./fleet { Member }
@@ -60,9 +61,9 @@ fn best_rival(costs: [RecordedCost], range: Range) -> RecordedCost? {
 
 // A rival that would have done better than the choice. The means are recorded costs, and `saving`
 // is a fraction of the choice's.
-pub data Objection { timeout: Time, saving: F64, mean: F64, chosen_mean: F64, current_mean: F64 }
+pub data CheaperRival { timeout: Time, saving: F64, mean: F64, chosen_mean: F64, current_mean: F64 }
 
-fn judge(costs: [RecordedCost], range: Range, chosen: Time, current: Time) -> Objection? {
+fn judge(costs: [RecordedCost], range: Range, chosen: Time, current: Time) -> CheaperRival? {
   proved require every later in 0..costs.size {
     every earlier in 0..later { costs[earlier].timeout <= costs[later].timeout }
   }
@@ -76,17 +77,17 @@ fn judge(costs: [RecordedCost], range: Range, chosen: Time, current: Time) -> Ob
   saved = chosen_cost.total.sub(rival.total)
   if saved.mul_int(100).compare(chosen_cost.total.mul_int(tolerated_percent)) <= 0 { return none }
   saving = saved.divide_to_float(chosen_cost.total) else panic("it's a share of a positive cost")
-  Objection { timeout: rival.timeout, saving, mean, chosen_mean, current_mean }
+  CheaperRival { timeout: rival.timeout, saving, mean, chosen_mean, current_mean }
 }
 
 // The rivals are the tallied timeouts that the device allows.
-pub fn objection(
+pub fn cheaper_for_one(
   device: Device,
   tally: Tally,
   range: Range,
   chosen: Time,
   current: Time,
-) -> Objection? {
+) -> CheaperRival? {
   require tally.timeouts.has(chosen), tally.timeouts.has(current), range.allows(chosen)
 
   claim if fails {
@@ -109,13 +110,13 @@ pub fn objection(
 }
 
 // The same check, made once for a whole fleet. Every recording was tallied for the same timeouts.
-pub fn fleet_objection(
+pub fn cheaper_for_fleet(
   device: Device,
   members: [Member],
   range: Range,
   chosen: Time,
   current: Time,
-) -> Objection? {
+) -> CheaperRival? {
   require not members.is_empty(), range.allows(chosen)
   require members.all(member => member.recording.tally.timeouts == tallied(members))
   require tallied(members).has(chosen), tallied(members).has(current)
@@ -142,7 +143,7 @@ pub fn fleet_objection(
 // The check names a rival exactly when one would have saved more than 2%. No other rival is then
 // cheaper, or longer and just as cheap.
 pub spec fn is_right_verdict(
-  found: Objection?,
+  found: CheaperRival?,
   chosen: Time,
   is_rival: fn(Time) -> Bool,
   cost: fn(Time) -> Int,
