@@ -29,7 +29,7 @@ None.
 - The same gaps give the same report, in any order.
 - A fleet's recordings are read in the order given. The first that can't be used ends the run, and the rest aren't read.
 - A file that's named twice counts as two recordings.
-- A control character in a recording's name is shown as U+FFFD in the report, and escaped in a message, so that it can't break a line.
+- A control character in a recording's name is shown as U+FFFD in the report, and escaped in a message, so that it can't break a line. An invisible direction mark, such as U+200E, is treated likewise, except that the table of recordings leaves it out.
 
 ### The fit
 - Gaps below 32 microseconds have a bucket each. Above that, a bucket is a sixteenth as wide as its start.

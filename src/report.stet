@@ -12,7 +12,8 @@ import ./mixture { Mixture }
 import ./recording { Recording }
 import ./units
 
-// One recording is priced for each gap, and a fleet for each second.
+// One recording is priced for each gap, and a fleet for each second. The chance of sleeping is a
+// share of one recording's gaps, so a fleet shows it for each recording and not beside its costs.
 table Basis  | unit: Str       | curve_title: Str               | shows_sleeps: Bool {
   per_gap    | "uJ per gap"    | "Expected cost per gap, in uJ" | true
   per_second | "uJ per second" | "Expected cost for the fleet, in uJ per second for each device" | false
@@ -74,25 +75,20 @@ fn marker(choice: Choice, cost: Cost) -> Str {
 }
 
 fn curve(choice: Choice, basis: Basis) -> Text {
-  var rows: List<List<Text>> = [
-    ["timeout", "sleeps", "idle", "sleep", "transition", "latency", "total", ""],
-  ]
+  var heading: List<Text> = ["timeout"]
+  if basis.shows_sleeps { heading.push("sleeps") }
+  heading.extend(["idle", "sleep", "transition", "latency", "total", ""])
 
+  var rows: List<List<Text>> = [heading]
   for cost in choice.curve {
-    rows.push([
-      units.exact_time(cost.timeout),
-      units.percent(cost.sleep_chance),
-      units.number(cost.idle),
-      units.number(cost.sleep),
-      units.number(cost.transition),
-      units.number(cost.latency),
-      units.number(cost.total),
-      marker(choice, cost),
-    ])
-  }
+    var row: List<Text> = [units.exact_time(cost.timeout)]
+    if basis.shows_sleeps { row.push(units.percent(cost.sleep_chance)) }
+    for energy in [cost.idle, cost.sleep, cost.transition, cost.latency, cost.total] {
+      row.push(units.number(energy))
+    }
 
-  if not basis.shows_sleeps {
-    for edit row in rows { _ = row.remove(1) }
+    row.push(marker(choice, cost))
+    rows.push(row)
   }
 
   "{basis.curve_title}\n{figures_and_label(rows)}"
@@ -111,6 +107,8 @@ fn stakes(members: [Member], found: [Stake]) -> Text {
       units.number(stake.current.total),
       units.exact_time(stake.own.timeout),
       units.number(stake.own.total),
+      // `format_table` replaces a cell's control characters itself. `shown_name` isn't quite the
+      // same, since it also replaces the invisible direction marks that a table leaves out.
       members[index].name,
     ])
   }
@@ -191,6 +189,7 @@ fn doubts(recording: Recording, choice: Choice, label: Str) -> Text {
   text
 }
 
+// A name for use outside a table, where a control character could break the line.
 fn shown_name(member: Member) -> Text { printf.replace_control_chars(member.name) }
 
 pub fn for_one(

@@ -120,3 +120,10 @@ test "a name can't add a line to the report" {
   expect report.contains("\nWarning: a\u{fffd}Keep the current timeout.: one gap, 20, is 100.00% ")
   expect not report.contains("\nKeep")
 }
+
+test "a direction mark in a name is replaced in its heading, and left out of its row" {
+  member = Member { ..member_of(1, [], [20]), name: "a\u{200e}b" }
+  report = for_fleet([member, member], advice_for([member, member]), wide, none)
+  expect report.starts_with("Recording a\u{fffd}b\n")
+  expect rows_under("Expected cost for each recording, in uJ per second", report)[0][6] == "ab"
+}
