@@ -34,8 +34,14 @@ pub fn advise(options: Options, recording: Recording) -> Advice {
     is_sound(result.choice, options, timeout => cost_of(options, result.mixture, timeout))
   }
 
+  menu = options.menu()
+  prove every timeout: Time {
+    menu.candidates.has(timeout) == is_candidate(options, timeout)
+  }
+
+  prove every timeout in menu.candidates { is_reachable(options, timeout) }
   mixture = fitting.fit(recording.histogram.occupied())
-  Advice { mixture, choice: choice.choose(options.device(), mixture, options.menu()) }
+  Advice { mixture, choice: choice.choose(options.device(), mixture, menu) }
 }
 
 pub fn advise_fleet(options: Options, members: [Member]) -> FleetAdvice {
@@ -75,7 +81,13 @@ pub fn advise_fleet(options: Options, members: [Member]) -> FleetAdvice {
     }
   }
 
-  fleet.advise(options.device(), members.map(member => member.model()), options.menu())
+  menu = options.menu()
+  prove every timeout: Time {
+    menu.candidates.has(timeout) == is_candidate(options, timeout)
+  }
+
+  prove every timeout in menu.candidates { is_reachable(options, timeout) }
+  fleet.advise(options.device(), members.map(member => member.model()), menu)
 }
 
 spec fn cost_of(options: Options, mixture: Mixture, timeout: Time) -> Cost {

@@ -105,6 +105,16 @@ pub fn advise(device: Device, models: [Model], menu: Menu) -> FleetAdvice {
     follows_rule(result.choice, menu, timeout => expected_cost(device, models, timeout))
   }
 
+  claim if succeeds {
+    identical(result.models, models) and result.stakes.size == models.size
+  }
+
+  claim if succeeds {
+    every stake in result.stakes {
+      menu.candidates.has(stake.own.timeout) and menu.range.allows(stake.own.timeout)
+    }
+  }
+
   found = choose(device, models, menu)
 
   // A recording's own timeout is always a candidate, even if the fleet keeps a setting that isn't.

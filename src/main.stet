@@ -8,7 +8,7 @@ import ./options { Options }
 import ./options_spec { allows }
 import ./reading { read_fleet, read_recording }
 import ./report
-import ./rival_check { check_rivals, check_fleet_rivals }
+import ./rival_check { check_fleet_rivals, check_rivals }
 import ./units
 
 table Outcome   | exit_code: u8 {

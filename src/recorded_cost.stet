@@ -12,6 +12,12 @@ pub data RecordedCost { timeout: Time, total: Integer, mean: F64? }
 
 // Returns the cost of each tallied timeout, shortest first.
 pub fn for_one(tariff: Tariff, tally: Tally) -> List<RecordedCost> {
+  claim result.size == tally.timeouts.size
+  claim every index, cost in result {
+    cost.timeout == tally.timeouts[index]
+      and cost.total.value() == spent(tariff.device, tally.gaps, cost.timeout)
+  }
+
   usages = tally.usages()
   prove every usage in usages {
     charge(tariff.device, usage) == spent(tariff.device, tally.gaps, usage.timeout)

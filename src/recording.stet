@@ -44,7 +44,7 @@ pub type Recording {
   blank: Int = 0,
 }
   // Every line is accounted for.
-  claim @lines == @histogram.total + @skipped + @blank
+  claim @lines == @histogram.total + @skipped + @blank and @skipped >= 0
 
   // The buckets and the tally are given the same gaps.
   claim @tally.gaps == @histogram.gaps

@@ -2,11 +2,11 @@
 // The claims here say what that comes to for the options as the user gave them.
 import ./energy { Time }
 import ./fleet { Member }
-import ./rivals { CheaperRival, is_right_verdict }
 import ./options { Options }
 import ./options_spec { allows, device_of, is_reachable, is_rival, is_tallied_for }
 import ./recorded_cost { fleet_overflows, fleet_spent, overflows }
 import ./recording { Recording }
+import ./rivals { CheaperRival, is_right_verdict }
 import ./tariff { spent }
 
 pub fn check_rivals(options: Options, recording: Recording, chosen: Time) -> CheaperRival? {
