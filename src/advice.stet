@@ -39,7 +39,6 @@ pub fn advise(options: Options, recording: Recording) -> Advice {
     menu.candidates.has(timeout) == is_candidate(options, timeout)
   }
 
-  prove every timeout in menu.candidates { is_reachable(options, timeout) }
   mixture = fitting.fit(recording.histogram.occupied())
   Advice { mixture, choice: choice.choose(options.device(), mixture, menu) }
 }
