@@ -1,14 +1,19 @@
 # sleepfit
 
-Picks the timeout after which a battery device should enter deep sleep. It buckets a recording of idle gaps, fits a mixture of exponentials by gradient descent, and chooses the candidate timeout with the lowest expected energy. Given several recordings, it picks one timeout for the whole fleet.
+A battery device saves energy by entering deep sleep once it has been idle for some time, which is its *timeout*. If it sleeps too soon, it wastes energy on waking and delays the next request. If it waits too long, it wastes energy idling.
+
+sleepfit is a command that tells a firmware engineer which timeout to use. You give it a recording of the device's idle gaps, and what each state costs. It fits a mixture of exponentials to the gaps, chooses the candidate timeout with the lowest expected energy, and compares that with your current setting. Given several recordings, it chooses one timeout for the whole fleet.
 
 ## Running it
-Build it with `stet release -o out/sleepfit`. A recording has one gap on each line, in whole microseconds, and comes from a file or standard input. A number with an exponent, such as `1.05042e+06`, is skipped like any other unreadable line, so don't log gaps with `%g`. This makes one up, with bursts and pauses:
+A recording has one gap on each line, in whole microseconds, and comes from a file or standard input. These commands build the program, make up a recording with bursts and pauses, and ask for advice:
 
 ```sh
-awk 'BEGIN { for (i = 0.5; i < 1000; i++) print int(-4500 * log(i / 1000))
-             for (i = 0.5; i < 100; i++) print int(-250000 * log(i / 100)) }' |
-out/sleepfit --idle-power 10.5 --sleep-power 0.5 --transition-energy 400 \
+stet release -o out/sleepfit
+
+spread() { awk -v n=$1 -v mean=$2 'BEGIN { for (i = 0.5; i < n; i++) print int(-mean * log(i / n)) }'; }
+{ spread 1000 4500; spread 100 250000; } > gaps.txt
+
+out/sleepfit gaps.txt --idle-power 10.5 --sleep-power 0.5 --transition-energy 400 \
   --wake-latency 2ms --latency-price 50 --min-timeout 10ms --max-timeout 50ms --current 50ms
 ```
 ```text
@@ -36,14 +41,34 @@ Current: 50ms costs 132.7 uJ per gap, and sleeps in 7.45% of gaps.
 Changing to 20ms saves 14.12 uJ per gap (10.64%).
 ```
 
-Powers are in milliwatts and energies in microjoules, and `--latency-price` is in microjoules per millisecond. Times take a unit, as in `250us`, `2ms` or `1.5s`, and have to come to whole microseconds.
+The last line is the advice. Every option in that command is required:
 
+| Option | What it gives |
+|-|-|
+| `--idle-power`, `--sleep-power` | The power that's drawn while idle and in deep sleep, in milliwatts. |
+| `--transition-energy` | The energy to enter sleep and wake again, in microjoules. |
+| `--wake-latency` | The time by which waking delays a request. |
+| `--latency-price` | The price of each millisecond of that delay, in microjoules. |
+| `--min-timeout`, `--max-timeout` | The range of timeouts that the device allows. |
+| `--current` | The timeout that it uses now. |
+
+Times take a unit, as in `250us`, `2ms` or `1.5s`, and have to come to whole microseconds. In a recording, a number with an exponent, such as `1.05042e+06`, is skipped like any other unreadable line, so don't log gaps with `%g`.
+
+| Exit code | Meaning |
+|-|-|
+| 0 | The report is complete. |
+| 1 | The report is complete, but negative or unreadable lines were skipped. Standard error lists them. |
+| 2 | There's no report, because of a bad option, an unreadable file, no gaps or allowed candidates, a fleet's recording whose gaps are all 0, or a cost that overflows. |
+| 3 | The report couldn't be written. |
+
+## How it chooses
 A gap costs the idle power until the timeout. If it lasts longer, it also costs the sleep power for the rest, one transition, and the price of the wake latency.
 
-The candidates are the ends of the allowed range, ten round numbers in each decade between them, and the current setting if it's allowed. If the device only has certain settings, give each one with `--candidate`, or see [Steps](#steps) if they're evenly spaced.
+The candidates are the ends of the allowed range, ten round numbers in each decade between them, and the current setting if it's allowed. If the device only has certain settings, give each one with `--candidate`, or see [Steps](#steps) if they're evenly spaced. Your current setting isn't added to candidates that you list.
 
 If your current setting is an allowed candidate, and ties for the lowest expected cost, you're told to keep it. Any other tie goes to the longest timeout.
 
+## The check against the recorded gaps
 A mixture of exponentials can't describe gaps that cluster around a period, so the report warns if the fit is poor. A small cluster, as from a timer, can pass that test and still make the advice wrong. So the report also checks the choice against the recording itself, and may end like this:
 
 ```text
@@ -54,13 +79,6 @@ There 60ms costs 44.82 uJ per gap, the chosen 58.02, and the current 45.62.
 Those three figures are *recorded costs*: the mean of what each gap that was read would have cost, by its own length and not its bucket. A gap that's just as long as the timeout sleeps. The *rivals* are the allowed candidates, and the current setting if it's allowed, even if you list candidates without it. The best rival has the lowest recorded cost, and is the longest of any that tie. The warning appears if it saves more than 2% of the chosen timeout's recorded cost.
 
 The warning changes neither the choice nor the exit code. On a hundred gaps or fewer it may be chance, so record more before you act on it.
-
-| Exit code | Meaning |
-|-|-|
-| 0 | The report is complete. |
-| 1 | The report is complete, but negative or unreadable lines were skipped. Standard error lists them. |
-| 2 | There's no report, because of a bad option, an unreadable file, no gaps or allowed candidates, a fleet's recording whose gaps are all 0, or a cost that overflows. |
-| 3 | The report couldn't be written. |
 
 ## Warnings about a recording
 The advice is only as good as the recording, so two more warnings may come at the very end of the report. They go by each gap's own length, and change no other line, nor the exit code.
@@ -78,9 +96,12 @@ This appears if the chosen timeout is longer than `--current`, and also longer t
 A report without them can still be wrong. Several stray gaps can each stay under half, and a short recording can mislead without either warning.
 
 ## Fleets
-If one firmware ships to busy and quiet devices, don't join their recordings, since a quiet device's gaps cover far more time than as many of a busy one's. Name each recording instead. One of them may be `-`, for standard input. `--devices` says how many devices a recording stands for, from 1 to 1,000,000,000. Give it once for each recording, in the same order, or leave it out for 1 each.
+If one firmware ships to busy and quiet devices, don't join their recordings, since a quiet device's gaps cover far more time than as many of a busy one's. Name each recording instead. One of them may be `-`, for standard input. `--devices` says how many devices a recording stands for, from 1 to 1,000,000,000. Give it once for each recording, in the same order, or leave it out for 1 each. This example uses `spread` from the first one:
 
 ```sh
+{ spread 480 20000; spread 20 400000; } > busy.txt
+{ spread 150 2000; spread 350 3000000; } > quiet.txt
+
 out/sleepfit busy.txt quiet.txt --devices 9000 --devices 1000 \
   --idle-power 10.5 --sleep-power 0.5 --transition-energy 400 --wake-latency 2ms \
   --latency-price 50 --min-timeout 5ms --max-timeout 150ms --current 20ms \
@@ -125,57 +146,26 @@ The choice, the check against the recorded gaps and a fleet's `own timeout` all 
 There's one exception, so that you're never told to change for no gain. If you list no candidates, and your current setting is allowed and costs no more than any moved candidate, it's chosen even if it isn't a multiple. It then has a row of its own, and the report says to keep it. A fleet's `own timeout` is a multiple even then.
 
 ## What's proved
-The proofs cover every run that finishes, and start from the options as they were parsed. Parsing them, and that the tool doesn't crash, are only tested.
+The proofs cover every run that finishes, starting from the options as they were parsed. An expected cost here is whatever the program's formula gives for your device and the fitted mixtures.
 
-**The recordings.** Opening the file that you named, reading it line by line to its end, and the wording of the messages are only tested.
-- A line counts as a gap exactly when it's a whole number from 0 to 2^63 - 1, and the gap is that number. Any other line is skipped, with one message unless it's blank.
-- If reading fails partway, the part that was read is never taken for the whole recording.
-- Every gap is in exactly one of the buckets that are fitted, and their counts add up to the number of gaps read. A bucket counts just the gaps between its ends, and is no wider than a microsecond plus a sixteenth of its start.
-- In a fleet, each recording gets the `--devices` in the same position, and is fitted as if it were the only one. One that was read is refused exactly when its gaps cover no time.
+- **Reading.** A line counts as a gap exactly when it's a whole number from 0 to 2^63 - 1. Any other line is skipped, with one message unless it's blank. A read that fails partway is never taken for the whole recording.
+- **Buckets.** Every gap is in exactly one bucket, and the counts add up to the number of gaps read.
+- **The fit.** After every step, the weights are nonnegative and sum to one, to within 1e-14. A fleet's recordings are each fitted alone, and keep their own `--devices`.
+- **The choice.** The chosen timeout is allowed, and no allowed candidate has a lower expected cost. It's a candidate, or else a current setting that's kept under `--step`.
+- **Keeping your setting.** If it's allowed, and you haven't listed candidates that leave it out, you're told to change only to a timeout that costs less. Any other tie goes to the longest.
+- **Steps.** Each allowed candidate moves to the nearest multiple within the range, and any change that's advised is to a multiple.
+- **Rivals.** The check finds a rival exactly when one would have saved more than 2% on the recorded gaps, and it finds the cheapest. The order of a fleet's recordings doesn't change the recorded costs that it compares.
+- **Doubtful recordings.** The checks for one gap and for missed pauses each call for a warning exactly when [described above](#warnings-about-a-recording).
+- **Exit codes.** The code is 0 or 1 exactly when the report was written, and then it's 0 exactly when no line was skipped.
 
-**The fit.** That it's a good fit is only tested.
-- After every step of the descent, the weights are nonnegative and sum to one, to within 1e-14.
-- A descent never lowers the likelihood, as the program computes it.
-
-**The candidates**
-- If you list none, they include both ends of the allowed range, and `--current` if it's allowed. The round numbers between them are only tested.
-- With `--step`, each allowed candidate is moved to the nearest multiple within the range, or the longer of two that are as near. The rules below then go by the moved ones, and there are none if the range has no multiple.
-- With `--step`, the chosen timeout is a multiple of the step or else your current setting. So is any rival that the check names.
-
-**The choice,** for one recording or a fleet. A cost here is what the program's formula gives for your device and the fitted mixtures. The formula itself is only tested.
-- The chosen timeout is within the allowed range, and no allowed candidate costs less. Of those that tie, it's your current setting if that's one of them, and otherwise the longest.
-- The chosen timeout is a candidate, with one exception. With `--step` and no listed candidates, your current setting is chosen if it's allowed and no candidate costs less.
-- If you list no candidates and `--current` is allowed, the choice is either that setting or costs less than it does.
-- The cost curve has the cost of the choice and of every allowed candidate, and nothing else.
-- A fleet's own timeouts are allowed candidates. If your current setting is one too, each is either that setting or costs its recording less per gap. That each is the cheapest for its recording, and the other figures in those rows, are only tested.
-- The choice is refused only if no candidate is allowed, or a cost overflows. In a fleet that may be one recording's cost, and the part about overflow is proved for the function that chooses, but not for the code that passes it your options.
-- For one gap, the latency part of a cost is never rounded to free, however short the wake latency. That holds for prices from 1e-20 to 1e20, if the chance of sleeping is at least 1e-20.
-
-**The check against the recorded gaps,** for one recording or a fleet. Recorded costs here are exact, and added up gap by gap from your options.
-- The check calls for a warning exactly when a rival would have saved more than 2% on the gaps that were read.
-- It names the cheapest rival, or the longest of those that tie, and never a timeout outside the allowed range.
-- It's refused only if the program finds that the recorded cost of a rival or of the current setting overflows. That it's right about the overflow is only tested.
-- The order of a fleet's recordings doesn't change the recorded costs that are compared.
-
-**The warnings about a recording.** That each is printed, for the right recordings and in order, and its words and percentage, are only tested.
-- The check for one gap calls for a warning exactly when a gap that was read is more than half of their sum, and it finds the longest gap.
-- The check for missed pauses calls for one exactly when the chosen timeout is longer than the current one and than every gap that was read.
-
-**The output,** once the options are accepted. That the report's words and numbers match the choice and the check, and so that the warning is printed, is only tested.
-- The tool tries to write a report, unless a recording can't be read or has no gaps, a fleet's recording covers no time, or the choice or the check is refused.
-- The report is made from that choice and that check, and nothing else goes to standard output.
-- The exit code is 0 or 1 exactly when the report was written. It's then 0 exactly when no line was skipped.
+Some rules hold because they're checked on every run. A step of the fit is refused if it would make a weight negative or lower the likelihood, and there's no report if a cost overflows.
 
 ## What's only tested
-- That the fit is a good one. Tests recover known mixtures of one to six components, try the limit at which a component is added, check that no small change improves a fit, compare the search with a descent from the true mixture, and compare the gradient with finite differences. A descent can stop short of the best possible fit.
-- The cost formula. Its parts and its total are compared with a numerical integral, for generated devices and mixtures, and its total with a device that's simulated gap by gap. Where sleeping pays for every component or for none, tests check that rounding never tilts the curve the wrong way.
-- The figures in the warning about the recorded gaps. Generated runs of the whole command are compared with a model that prices every gap.
-- The printed warnings about a recording. Generated runs of one to four recordings are compared with a model that goes through their gaps.
-- A fleet's cost formula and its rows. For generated fleets, tests compare the cost with a plain sum, check that each second is spent idle or asleep, and compare each recording's fit and own timeout with a run on it alone.
-- The report with `--step`, and that candidates which become the same share a row. Generated runs are compared with runs that list the candidates, moved by trying every multiple.
-- That the order of the recordings changes no expected cost, to the last digit, and the text of no line of the report. That `--devices` changes nothing for one recording.
-- Parsing the options and the reason for refusing a time or a step of 0, the round numbers among the default candidates, the printed report and its warnings, a recording of five million gaps, and a fleet of 301 recordings. Generated devices, recordings and fleets, up to the largest values, each have to end in a report or a refusal.
+- **That the fit is a good one.** Tests recover known mixtures of one to six components, but a descent can stop short of the best fit.
+- **The formulas for expected costs.** Tests compare them with a numerical integral, a simulated device and, for a fleet, a plain sum.
+- **The text of the report and the messages.** That includes every printed figure, and that each warning is printed when its check calls for it.
+- **The rest of a fleet's report.** Tests check that each own timeout is the cheapest for its recording, and that the recordings' order changes no expected cost.
+- **The inputs.** Parsing the options, opening a file, splitting it into lines and picking the round candidates are only tested.
+- **That it doesn't crash, or refuse for an overflow that isn't real.** Tests try the largest values, five million gaps and a fleet of 301 recordings.
 
-## What's checked on every run
-- That no step of the descent makes a weight negative or lowers the likelihood. One that would is refused, and a shorter one is tried.
-- That the costs don't overflow.
+`stet prove --list-claims` lists the claims in full, and `stet test --scripts` runs the tests.
