@@ -81,7 +81,9 @@ fn curve(choice: Choice, basis: Basis) -> Text {
 
   var rows: List<List<Text>> = [heading]
   for cost in choice.curve {
-    var row: List<Text> = [units.exact_time(cost.timeout)]
+    var row = List<Text>()
+    row.reserve(heading.size)
+    row.push(units.exact_time(cost.timeout))
     if basis.shows_sleeps { row.push(units.percent(cost.sleep_chance)) }
     for energy in [cost.idle, cost.sleep, cost.transition, cost.latency, cost.total] {
       row.push(units.number(energy))
